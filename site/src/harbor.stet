@@ -1,0 +1,127 @@
+// One day at the harbor: parties come down the road, wait on the piers, and sail or give up.
+import ./fleet { Boat, Pair, can_carry, find_pair, owns_pair }
+import ./primes { PartySize }
+
+pub const pier_count = 4
+
+// A party takes a pier once it's due and one is free, and its patience only runs down there. Times
+// are in milliseconds.
+pub data Party { key id: Int, size: PartySize, due_at: Int, patience: Int }
+pub data Waiting { party: Party, gives_up_at: Int }
+
+// A proposal to slice the party on a pier, with `cut` people on the left.
+pub data Split { pier: Int, cut: Int }
+
+pub type Harbor {
+  pub readonly boats: List<Boat>,
+  pub readonly road: List<Party>,
+  pub readonly piers: List<Waiting?>,
+  pub readonly trip_time: Int where it > 0,
+  pub readonly now: Int = 0,
+}
+  // The fleet owns a pair for every party, whether it's on its way or waiting.
+  claim every party in @road { owns_pair(@boats, party.size) }
+  claim every pier in @piers {
+    if pier is some(waiting) { owns_pair(@boats, waiting.party.size) }
+  }
+
+pub fn Harbor.new(take boats: List<Boat>, take road: List<Party>, trip_time: Int) -> Harbor {
+  require trip_time > 0
+  proved require every party in road { owns_pair(boats, party.size) }
+
+  var harbor = Harbor { boats, road, piers: List.filled(pier_count, none), trip_time }
+  harbor.fill_piers()
+  harbor
+}
+
+pub fn Harbor.party_on(self, pier: Int) -> Party? {
+  waiting = try try @piers.get(pier)
+  waiting.party
+}
+
+// The boats that a split would send out, or none if they aren't both in.
+pub fn Harbor.boats_for(self, split: Split) -> Pair? {
+  party = try @party_on(split.pier)
+  find_pair(@boats, @now, party.size, split.cut)
+}
+
+// Sends a party out, and returns the boats that it took.
+pub fn Harbor.launch(edit self, split: Split) -> Pair? {
+  spec before = old self
+  spec size = before.party_on(split.pier)?.size else 0
+
+  // The party fills two different boats that were in, and the left one is the size of the cut.
+  claim if result is some(pair) {
+    can_carry(before.boats, @now, pair.left, pair.right, size)
+      and @boats[pair.left].seats == split.cut
+  }
+
+  // Those two stay away for a whole trip, and no other boat moves.
+  claim @boats.size == before.boats.size and @now == before.now
+  claim if result is some(pair) {
+    every berth, boat in before.boats {
+      if berth == pair.left or berth == pair.right {
+        @boats[berth].seats == boat.seats and @boats[berth].back_at == @now + before.trip_time
+      } else {
+        @boats[berth] == boat
+      }
+    }
+  }
+
+  // That party has gone, and no other.
+  claim @road == before.road
+  claim if result is not none {
+    every pier: Int {
+      @party_on(pier) == if pier == split.pier { none } else { before.party_on(pier) }
+    }
+  }
+
+  // A split is only refused if no two boats fit it, and then nothing changes.
+  claim if result is none { identical(self, before) }
+  claim every a in 0..before.boats.size {
+    every b in 0..before.boats.size {
+      if can_carry(before.boats, @now, a, b, size) and before.boats[a].seats == split.cut {
+        result is not none
+      }
+    }
+  }
+
+  pair = try @boats_for(split)
+  @boats[pair.left].back_at = @now + @trip_time
+  @boats[pair.right].back_at = @now + @trip_time
+  @piers[split.pier] = none
+  pair
+}
+
+// Lets time pass, and returns the parties that gave up.
+pub fn Harbor.advance(edit self, elapsed: Size) -> List<Party> {
+  claim @now == old @now + elapsed and @boats == old @boats
+
+  // Nobody is moved off a pier while they still have patience.
+  claim every pier, place in old @piers {
+    if place is some(waiting) and waiting.gives_up_at > @now { @piers.get(pier) == some(place) }
+  }
+
+  @now += elapsed
+  var lost = List<Party>()
+  for pier in 0..@piers.size {
+    if @piers[pier] is some(waiting) and waiting.gives_up_at <= @now {
+      lost.push(waiting.party)
+      @piers[pier] = none
+    }
+  }
+
+  @fill_piers()
+  lost
+}
+
+fn Harbor.fill_piers(edit self) {
+  for pier in 0..@piers.size {
+    if @piers[pier] is none and @road.first() is some(party) and party.due_at <= @now {
+      @piers[pier] = Waiting { party, gives_up_at: @now + party.patience }
+      _ = @road.remove(0)
+    }
+  }
+}
+
+pub fn Harbor.is_deserted(self) -> Bool { @road.is_empty() and @piers.all(pier => pier is none) }
