@@ -1,6 +1,6 @@
 // Boats, and the search for two that a party fills. A boat is known by its berth, which is its
 // position in the fleet, since two boats can have the same number of seats.
-import ./primes { Seats }
+import ./primes { PartySize, Seats }
 
 // Times are in milliseconds since the harbor opened.
 pub data Boat { seats: Seats, back_at: Int = 0 }
@@ -28,7 +28,7 @@ pub spec fn can_carry(boats: [Boat], now: Int, a: Int, b: Int, size: Int) -> Boo
 }
 
 // Two boats that are in, for a party that's cut with this many people on the left.
-pub fn find_pair(boats: [Boat], now: Int, size: Int, cut: Int) -> Pair? {
+pub fn find_pair(boats: [Boat], now: Int, size: PartySize, cut: Int) -> Pair? {
   claim match result {
     some(pair) =>
       can_carry(boats, now, pair.left, pair.right, size) and boats[pair.left].seats == cut
@@ -50,7 +50,7 @@ pub fn find_pair(boats: [Boat], now: Int, size: Int, cut: Int) -> Pair? {
 }
 
 // Whether a party of this size could leave now, by any cut.
-pub fn has_pair(boats: [Boat], now: Int, size: Int) -> Bool {
+pub fn has_pair(boats: [Boat], now: Int, size: PartySize) -> Bool {
   claim result == (any a in 0..boats.size {
     any b in 0..boats.size { can_carry(boats, now, a, b, size) }
   })
