@@ -22,3 +22,12 @@ pub fn is_prime(number: Int) -> Bool {
 
   number >= 2 and least_factor(number) is none
 }
+
+// The next size up.
+pub fn next_seats(after: Seats) -> Seats {
+  var candidate = after + 2
+  loop {
+    if Seats.of(candidate) is some(seats) { return seats }
+    candidate += 2
+  }
+}

@@ -14,3 +14,6 @@ expect least_factor(1) is none
 expect Seats.of(41) == 41
 expect Seats.of(each(-3, 1, 2, 9)) is none
 expect PartySize.of(each(0, 7)) is none
+
+expect next_seats(23) == 29
+expect next_seats(29) == 31

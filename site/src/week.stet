@@ -1,0 +1,91 @@
+// A whole game: six days at the harbor, with a fleet that grows each evening.
+import random { Rng }
+import ./fleet { Boat }
+import ./harbor { Harbor, Party, Split }
+import ./primes { PartySize, Seats, next_seats }
+import ./timetable { Day, book_parties, trip_time }
+import ./warning { stranded_by }
+
+pub const max_stars = 5
+const first_fleet: List<Seats> = [3, 5, 7, 11, 13, 17, 19]
+
+pub type Stage = open | evening | finished | ruined
+
+// A line of the logbook. `stranded` counts the parties that lost their last pair to this one.
+pub data Trip { day: Day, size: PartySize, small: Seats, large: Seats, stranded: Int }
+pub data Loss { day: Day, size: PartySize }
+
+pub type Week {
+  pub readonly day: Day,
+  pub readonly harbor: Harbor,
+  pub readonly stars: Int = max_stars,
+  pub readonly trips: List<Trip> = [],
+  pub readonly losses: List<Loss> = [],
+  rng: Rng,
+}
+  claim 0 <= @stars <= max_stars
+  // Nobody was ever left behind, and no seat ever sailed empty.
+  claim every trip in @trips {
+    trip.small + trip.large == trip.size and trip.small <= trip.large
+  }
+
+pub fn Week.new(seed: Int) -> Week {
+  var rng = random.new(seed)
+  opened = open_harbor(first_fleet, :tuesday, edit rng)
+  Week { day: :tuesday, harbor: opened, rng }
+}
+
+fn open_harbor(fleet_seats: [Seats], day: Day, edit rng: Rng) -> Harbor {
+  boats = fleet_seats.sorted().map(seats => Boat { seats })
+  Harbor(boats, book_parties(boats, day, edit rng), trip_time)
+}
+
+pub fn Week.stage(self) -> Stage {
+  if @stars == 0 { return :ruined }
+  if not @harbor.is_deserted() { return :open }
+  if @day.next() is none { :finished } else { :evening }
+}
+
+pub fn Week.carried(self) -> Int { @trips.sum(trip => Int(trip.size)) }
+pub fn Week.trips_today(self) -> List<Trip> { @trips.filter(trip => trip.day == @day) }
+pub fn Week.lost_today(self) -> Int { @losses.count(loss => loss.day == @day) }
+pub fn Week.fleet_seats(self) -> List<Seats> { @harbor.boats.map(boat => boat.seats) }
+
+// The boat that the yard will deliver tonight.
+pub fn Week.next_boat(self) -> Seats {
+  next_seats(@fleet_seats().max() else panic("the fleet is never empty"))
+}
+
+// Sends a party out if its boats are in. Ending a day without losing anybody wins back a star.
+pub fn Week.launch(edit self, split: Split) -> Trip? {
+  claim match result {
+    some(trip) => @trips == old @trips + [trip]
+    none => identical(self, old self)
+  }
+
+  if @stage() != :open { return none }
+  size = (try @harbor.party_on(split.pier)).size
+  stranded = stranded_by(@harbor, split).count(pier => not warning.is_stuck(@harbor, pier))
+  pair = try @harbor.launch(split)
+  (left, right) = (@harbor.boats[pair.left].seats, @harbor.boats[pair.right].seats)
+  trip = Trip { day: @day, size, small: min(left, right), large: max(left, right), stranded }
+  @trips.push(trip)
+  if @harbor.is_deserted() and @lost_today() == 0 { @stars = min(@stars + 1, max_stars) }
+  trip
+}
+
+// Lets time pass, and returns the parties that gave up, each of which costs a star.
+pub fn Week.advance(edit self, elapsed: Size) -> List<Party> {
+  if @stage() != :open { return [] }
+  lost = @harbor.advance(elapsed)
+  for party in lost { @losses.push(Loss { day: @day, size: party.size }) }
+  @stars = max(@stars - lost.size, 0)
+  lost
+}
+
+// Opens the next day with two more boats: the next prime, and a twin for one in the fleet.
+pub fn Week.open_next_day(edit self, twin: Seats) {
+  if @stage() != :evening or not @fleet_seats().has(twin) { return }
+  @day = @day.next() else panic("the last day has no evening")
+  @harbor = open_harbor(@fleet_seats() + [twin, @next_boat()], @day, edit @rng)
+}
