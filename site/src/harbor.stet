@@ -125,3 +125,6 @@ fn Harbor.fill_piers(edit self) {
 }
 
 pub fn Harbor.is_deserted(self) -> Bool { @road.is_empty() and @piers.all(pier => pier is none) }
+
+// This rounds up, so that a countdown only reaches 0 when its time has come.
+pub fn Harbor.seconds_until(self, time: Int) -> Int { (time - @now).ceil_div(1000) }

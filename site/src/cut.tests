@@ -1,0 +1,32 @@
+import ./harbor { Split, harbor_of, three_waiting }
+
+test "the pointer picks the nearest odd cut, and never goes past the ends" {
+  expect nearest(24, each(4.1, 5.0, 5.9) / 24.0) == 5
+  expect nearest(24, 6.1 / 24.0) == 7
+  expect nearest(24, each(-3.0, 0.0)) == 1
+  expect nearest(24, each(1.0, 3.0)) == 23
+}
+
+fn problems(harbor: Harbor, size: PartySize, cut: Int) -> List<Text> {
+  (left, right) = sides(harbor, size, cut)
+  [left, right].filter_map(one => one.problem())
+}
+
+test "each side that can't sail says why" {
+  var harbor = three_waiting()
+  expect problems(harbor, 24, 5) == []
+  expect problems(harbor, 24, 9) == ["9 is 3 × 3.", "15 is 3 × 5."]
+  expect problems(harbor, 24, 1) == ["1 isn't prime.", "23 is prime, but you have no such boat."]
+  expect problems(harbor, 14, 7) == ["You only own one 7."]
+  _ = harbor.launch(Split { pier: 0, cut: 5 })
+  _ = harbor.advance(2500)
+  expect problems(harbor, 18, 13) == ["The 5 is back in 8 s."]
+}
+
+test "a cut has no problems just when it can sail" {
+  var harbor = harbor_of([3, 5, 5, 7, 7, 11], [(10, 0), (14, 0), (10, 0), (18, 0)])
+  _ = harbor.launch(Split { pier: 0, cut: each(0, 3, 5) })
+  split = Split { pier: each(1..4), cut: each(1..18) }
+  party = harbor.party_on(split.pier) else panic("the party is waiting")
+  expect problems(harbor, party.size, split.cut).is_empty() == (harbor.launch(split) is not none)
+}
