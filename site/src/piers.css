@@ -1,0 +1,72 @@
+.piers {
+  width: min(100%, 74rem);
+  margin-inline: auto;
+  padding: 0 1rem 0.9rem;
+  outline: none;
+  user-select: none;
+  -webkit-user-select: none;
+}
+
+.advice {
+  display: grid;
+  place-items: center;
+  height: 2.6rem;
+  margin: 0 0 0.5rem;
+  color: var(--paper);
+  font: 1.25rem / 1.15 var(--font-heading);
+  text-align: center;
+}
+
+.pier { position: relative; height: clamp(62px, 9.4vh, 92px); }
+
+/* The planks, and then the posts that they stand on. */
+.pier::before {
+  content: "";
+  position: absolute;
+  inset: auto 0 6px;
+  height: 20px;
+  border-radius: 3px;
+  background: repeating-linear-gradient(100deg, #d8b07c 0 22px, #b98f5c 23px 24px, #d8b07c 25px);
+  box-shadow: 0 4px 0 #8a6340, 0 9px 0 #0002;
+}
+
+.pier::after {
+  content: "";
+  position: absolute;
+  inset: auto 3% -6px;
+  height: 8px;
+  background: linear-gradient(90deg, #5e422b 9px, transparent 0) 0 0 / calc(20% - 1.8px);
+}
+
+.queue {
+  position: relative;
+  display: grid;
+  grid-template-columns: 3.4rem minmax(0, 1fr) 8.5rem;
+  gap: 1.2rem;
+  height: 100%;
+  padding-inline: 0.8rem;
+  animation: arrive 0.35s ease-out;
+}
+
+@keyframes arrive { from { opacity: 0; } }
+
+.sign {
+  position: relative;
+  display: grid;
+  place-items: center;
+  align-self: end;
+  aspect-ratio: 1;
+  margin-bottom: 9px;
+  border-radius: 50%;
+  background: var(--paper);
+  box-shadow: 0 2px 3px #0004;
+}
+
+.size { font-size: 1.45rem; }
+
+@media (width < 700px) {
+  .piers { padding-inline: 0.4rem; }
+  .advice { font-size: 1rem; }
+  .queue { grid-template-columns: 2.7rem minmax(0, 1fr); gap: 0.6rem; padding-inline: 0.2rem 1.4rem; }
+  .size { font-size: 1.1rem; }
+}

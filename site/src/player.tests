@@ -1,0 +1,19 @@
+// What page tests do with the game, and what they read from it.
+import test_tabs { BrowserTab, css }
+
+pub fn party(pier: Int) -> Text { css("#party-{pier}") }
+pub fn waiting(tab: BrowserTab) -> List<Text> { tab.texts(css(".queue .size")) }
+pub fn advice(tab: BrowserTab) -> Text { tab.texts(css(".advice")).join("") }
+
+// In a wide window, each person takes up 26 pixels of a pier.
+pub fn gap_after(people: Int) -> F64 { F64(people) * 26.0 }
+
+pub fn point(tab: BrowserTab, pier: Int, people: Int) {
+  tab.point_at(party(pier), gap_after(people), 30.0)
+}
+
+pub fn slice(tab: BrowserTab, pier: Int, people: Int) {
+  point(tab, pier, people)
+  tab.pointer_down()
+  tab.pointer_up()
+}
