@@ -1,5 +1,5 @@
 import test_tabs { css, open_blank_tab, open_tab }
-import ./player { advice, gap_after, party, point, slice, waiting }
+import ./player { advice_line, gap_after, party, point, slice, waiting }
 
 with test_tabs
 
@@ -17,10 +17,10 @@ test "a cut that fills no boats is refused, with the reason" {
   tab = open_tab("/")
   slice(tab, 0, 3)
   expect waiting(tab) == ["24", "18", "20"] and tab.count(css(".refused")) == 1
-  expect advice(tab) == "24 = 3 + 21 can't sail. 21 is 3 × 7."
+  expect advice_line(tab) == "24 = 3 + 21 can't sail. 21 is 3 × 7."
   expect tab.texts(css(".count.ready")) == ["3"]
   point(tab, 1, 9)
-  expect advice(tab) == "18 = 9 + 9 can't sail. 9 is 3 × 3."
+  expect advice_line(tab) == "18 = 9 + 9 can't sail. 9 is 3 × 3."
 }
 
 test "a drag slices where it ends, even if it has strayed over another party" {

@@ -57,3 +57,14 @@ pub fn has_pair(boats: [Boat], now: Int, size: PartySize) -> Bool {
 
   boats.any(boat => find_pair(boats, now, size, boat.seats) is not none)
 }
+
+// The ways that a party could leave now, each named by its smaller boat.
+pub fn ways(boats: [Boat], now: Int, size: PartySize) -> List<Seats> {
+  var found = List<Seats>()
+  for boat in boats {
+    if 2 * boat.seats > size or found.has(boat.seats) { continue }
+    if find_pair(boats, now, size, boat.seats) is not none { found.push(boat.seats) }
+  }
+
+  found
+}

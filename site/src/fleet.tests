@@ -25,3 +25,10 @@ test "a boat can be used from the moment that it's back" {
 }
 
 expect not has_pair([], 0, 8)
+
+test "a way to split is counted once, whichever twin or side it uses" {
+  expect ways(sample, 0, 10) == [3]
+  expect ways(sample, 0, 14) == [7]
+  expect ways(sample, 1000, 14) == [3, 7]
+  expect ways(sample, 0, 18) == []
+}

@@ -1,5 +1,6 @@
 // The page's state: the week that's being played, and the cut that's being considered.
 import ./harbor { Split }
+import ./warning
 import ./week { Week }
 
 // A first week opens with parties of 24, 18 and 20, which can all sail in just one way.
@@ -14,6 +15,12 @@ var aim: Aim? = none
 pub live proposal: Split? = match @aim {
   some(aimed) if @current.harbor.party_on(aimed.split.pier)?.id == aimed.party_id => aimed.split
   else => none
+}
+
+// The piers that the warning marks.
+pub live warned: List<Int> = match @proposal {
+  some(split) => warning.stranded_by(@current.harbor, split)
+  none => []
 }
 
 pub fn aim_at(split: Split) {

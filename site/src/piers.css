@@ -64,9 +64,30 @@
 
 .size { font-size: 1.45rem; }
 
+.tag {
+  display: flex;
+  gap: 0.3em;
+  align-items: center;
+  place-self: end;
+  margin: 0 0 15px;
+  padding: 0.15rem 0.7rem;
+  border-radius: 1rem;
+  background: var(--paper);
+  box-shadow: 0 2px 3px #0004;
+  font-size: 0.9rem;
+  font-weight: 700;
+  white-space: nowrap;
+  pointer-events: none;
+}
+
+.tag.stuck { background: var(--ink); color: var(--paper); }
+.warned .tag, .warned .sign { background: var(--alarm); color: white; }
+.warned { border-radius: 10px; background: linear-gradient(transparent 10%, #ff5a3c80); }
+
 @media (width < 700px) {
   .piers { padding-inline: 0.4rem; }
   .advice { font-size: 1rem; }
   .queue { grid-template-columns: 2.7rem minmax(0, 1fr); gap: 0.6rem; padding-inline: 0.2rem 1.4rem; }
   .size { font-size: 1.1rem; }
+  .tag { position: absolute; right: 4px; bottom: -6px; margin: 0; padding-block: 0; font-size: 0.75rem; }
 }

@@ -1,12 +1,14 @@
 // The piers, and the line of advice above them.
+import icons { Icon }
+import ./advice
 import ./crowd { Crowd }
-import ./cut
+import ./fleet
 import ./game
-import ./harbor { Harbor, Split, Waiting }
+import ./harbor { Party, Waiting }
 
 pub view Piers() {
   <section class="piers" aria-label="Piers">
-    <p class="advice" role="status">{advice()}</p>
+    <p class="advice" role="status">{advice.line(game.current.harbor, game.proposal)}</p>
     for pier, place in game.current.harbor.piers key pier {
       <div class="pier">
         if place is some(waiting) {
@@ -18,25 +20,27 @@ pub view Piers() {
 }
 
 view Queue(waiting: Waiting, pier: Int) {
-  <div class="queue">
+  <div class="queue" class.warned={game.warned.has(pier)}>
     <div class="sign"><b class="size">"{waiting.party.size}"</b></div>
     <Crowd party={waiting.party} pier={pier}/>
+    <Tag party={waiting.party} pier={pier}/>
   </div>
 }
 
-fn advice() -> Text {
-  if game.proposal is some(split) { return verdict(game.current.harbor, split) }
-  "Slide along a party, and slice where both sides fill a boat."
-}
+// How many ways the party has to leave, or else the warning.
+view Tag(party: Party, pier: Int) {
+  live today = game.current.harbor
+  live ways = fleet.ways(@today.boats, @today.now, party.size).size
+  live is_warned = game.warned.has(pier)
 
-fn verdict(today: Harbor, split: Split) -> Text {
-  party = today.party_on(split.pier) else panic("a proposal always has a party")
-  (left, right) = cut.sides(today, party.size, split.cut)
-  sum = "{party.size} = {left.people} + {right.people}"
-  problems = [left, right].filter_map(side => side.problem())
-  match problems {
-    [] => "{sum} fills two boats."
-    [first, second] if first != second => "{sum} can't sail. {first} {second}"
-    [first, ..] => "{sum} can't sail. {first}"
-  }
+  <p class="tag" id="tag-{pier}" class.stuck={@ways == 0}>
+    if @is_warned {
+      <Icon name={icons.triangle_alert}/>
+      if @ways == 0 { "Still no pair" } else { "Stranded" }
+    } else if @ways == 0 {
+      "No pair in"
+    } else {
+      {@ways.with_noun("way", "ways")}
+    }
+  </p>
 }

@@ -3,7 +3,7 @@ import test_tabs { BrowserTab, css }
 
 pub fn party(pier: Int) -> Text { css("#party-{pier}") }
 pub fn waiting(tab: BrowserTab) -> List<Text> { tab.texts(css(".queue .size")) }
-pub fn advice(tab: BrowserTab) -> Text { tab.texts(css(".advice")).join("") }
+pub fn advice_line(tab: BrowserTab) -> Text { tab.texts(css(".advice")).join("") }
 
 // In a wide window, each person takes up 26 pixels of a pier.
 pub fn gap_after(people: Int) -> F64 { F64(people) * 26.0 }

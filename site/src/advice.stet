@@ -1,0 +1,27 @@
+// The line of advice above the piers.
+import ./cut
+import ./harbor { Harbor, Split }
+import ./warning
+
+pub fn line(today: Harbor, proposal: Split?) -> Text {
+  if proposal is some(split) { return verdict(today, split) }
+  "Slide along a party, and slice where both sides fill a boat."
+}
+
+fn verdict(today: Harbor, split: Split) -> Text {
+  party = today.party_on(split.pier) else panic("a proposal always has a party")
+  (left, right) = cut.sides(today, party.size, split.cut)
+  sum = "{party.size} = {left.people} + {right.people}"
+  match [left, right].filter_map(side => side.problem()) {
+    [] => "{sum} {consequence(today, split)}"
+    [first, second] if first != second => "{sum} can't sail. {first} {second}"
+    [first, ..] => "{sum} can't sail. {first}"
+  }
+}
+
+fn consequence(today: Harbor, split: Split) -> Text {
+  parties = warning.stranded_by(today, split).filter_map(pier => today.party_on(pier))
+  if parties.is_empty() { return "fills two boats, and strands nobody who's waiting." }
+  names = parties.map(party => "the {party.size}").join(" and ")
+  "would leave {names} without a pair."
+}
