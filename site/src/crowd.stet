@@ -1,4 +1,4 @@
-// A party standing in line, which the pointer slices.
+// A party standing in line, which the pointer or the keys can slice.
 import ./cut { Side }
 import ./game
 import ./harbor { Party, Split }
@@ -33,6 +33,24 @@ pub view Crowd(party: Party, pier: Int) {
     slice()
   }
 
+  // The keys begin at the middle, and then step between the odd cuts.
+  fn nudge(step: Int) {
+    people = if @cut_at is some(now_at) { now_at + step } else { cut.nearest(party.size, 0.5) }
+    game.aim_at(Split { pier, cut: people.clamp(1, party.size - 1) })
+  }
+
+  fn press_key(event: KeyEvent) {
+    match event.key {
+      "ArrowLeft" => nudge(-2)
+      "ArrowRight" => nudge(2)
+      "Enter" | " " => if not event.repeat { slice() }
+      "Escape" => call_off()
+      else => return
+    }
+
+    event.prevent_default()
+  }
+
   fn call_off() {
     @pressed_by = none
     game.stop_aiming(pier)
@@ -54,6 +72,16 @@ pub view Crowd(party: Party, pier: Int) {
     class.refused={shake.running}
     id="party-{pier}"
     style.max-width="{party.size * 26}px"
+    tabindex="0"
+    role="slider"
+    aria-label="Party of {party.size}"
+    aria-describedby="tag-{pier}"
+    aria-valuemin="0"
+    aria-valuemax={party.size}
+    aria-valuenow={@cut_at else 0}
+    on.focus={nudge(0)}
+    on.blur={call_off()}
+    on.keydown={press_key(event)}
     on.pointerdown={press(event)}
     on.pointermove={follow(event)}
     on.pointerup={release(event)}

@@ -1,0 +1,38 @@
+import test_tabs { css, open_tab }
+import ./player { party, point, waiting }
+
+with test_tabs
+
+test "a party can be picked, cut and sent off with the keys" {
+  tab = open_tab("/")
+  tab.press("1")
+  expect tab.texts(css(".count")) == ["13", "11"] and tab.texts(css(".warned .size")) == ["18"]
+  tab.press("2")
+  tab.press("left")
+  expect tab.texts(css(".count")) == ["7", "11"]
+  tab.press("enter")
+  tab.press("enter")
+  expect waiting(tab) == ["24", "20"]
+  tab.press("2")
+  tab.press("3")
+  expect tab.is_focused(party(2))
+}
+
+test "the cut stops at each end of the line" {
+  tab = open_tab("/")
+  tab.press("2")
+  for _ in 0..6 { tab.press("right") }
+  expect tab.texts(css(".count")) == ["17", "1"]
+  for _ in 0..10 { tab.press("left") }
+  expect tab.texts(css(".count")) == ["1", "17"]
+}
+
+test "Escape calls off a drag" {
+  tab = open_tab("/")
+  point(tab, 0, 5)
+  tab.pointer_down()
+  tab.press("escape")
+  point(tab, 0, 7)
+  tab.pointer_up()
+  expect waiting(tab) == ["24", "18", "20"]
+}
