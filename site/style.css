@@ -30,6 +30,8 @@ main {
   outline: none;
 }
 
+.toasts { --toasts-inset: 4.2rem 1rem auto auto; }
+
 @media (prefers-reduced-motion: reduce) {
   *, ::backdrop { animation: none !important; transition: none !important; }
 }

@@ -1,11 +1,19 @@
 // The line of advice above the piers.
 import ./cut
 import ./harbor { Harbor, Split }
+import ./pace { Pace }
 import ./warning
 
-pub fn line(today: Harbor, proposal: Split?) -> Text {
+pub fn line(today: Harbor, proposal: Split?, clock_pace: Pace) -> Text {
   if proposal is some(split) { return verdict(today, split) }
-  "Slide along a party, and slice where both sides fill a boat."
+  if today.now == 0 {
+    return "Slice a party where both sides fill a boat. The clock starts when you do."
+  }
+
+  if today.is_deserted() { return "That's everybody for today." }
+  if today.piers.all(pier => pier is none) { return "Skipping ahead to the next coach…" }
+  if clock_pace == :hurried { return "Nobody can sail. Skipping ahead…" }
+  "Keep the right sizes in harbor for the parties still to come."
 }
 
 fn verdict(today: Harbor, split: Split) -> Text {

@@ -1,9 +1,18 @@
 // A game of splitting even parties between prime boats.
+import widgets/toasts
+import widgets/tooltips
+import ./banner { Banner }
+import ./game
 import ./keys
 import ./piers { Piers }
+import ./road { Road }
 
 view Page() {
-  <main class="light" on.keydown={keys.press(event)}>
+  <main class="light on-{game.current.day.name}" on.keydown={keys.press(event)}>
+    <Banner/>
     <Piers/>
+    <Road/>
+    <toasts.ToastList/>
+    <tooltips.Tooltips/>
   </main>
 }

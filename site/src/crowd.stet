@@ -21,7 +21,7 @@ pub view Crowd(party: Party, pier: Int) {
   }
 
   fn press(event: PointerEvent) {
-    if event.button != 0 or @pressed_by is not none { return }
+    if event.button != 0 or @pressed_by is not none or game.is_settling(pier) { return }
     @pressed_by = event.id
     follow(event)
   }

@@ -1,5 +1,7 @@
 // The page's state: the week that's being played, and the cut that's being considered.
+import widgets/toasts
 import ./harbor { Split }
+import ./pace
 import ./warning
 import ./week { Week }
 
@@ -9,7 +11,10 @@ const first_seed = 2096
 data Aim { party_id: Int, split: Split }
 
 pub var current = Week(first_seed)
+pub var is_untimed = false
 var aim: Aim? = none
+
+pub live clock_pace = pace.of(@current.harbor, @is_untimed)
 
 // An aim lapses when its party goes, so it can't fall on the next party to use that pier.
 pub live proposal: Split? = match @aim {
@@ -33,4 +38,43 @@ pub fn stop_aiming(pier: Int) {
 }
 
 // Returns false if the split can't sail.
-pub fn slice(split: Split) -> Bool { @current.launch(split) is not none }
+pub fn slice(split: Split) -> Bool {
+  if @current.launch(split) is none { return false }
+  settle(split.pier)
+  true
+}
+
+// A party from the road can take a pier at once, and the second half of a double click mustn't
+// slice it.
+pub fn is_settling(pier: Int) -> Bool { settle.running_for(pier) }
+
+action settle(pier: Int) {
+  restart if running for pier
+
+  await sleep(400ms)
+}
+
+pub fn set_untimed(is_on: Bool) { @is_untimed = is_on }
+
+task keep_time {
+  run while @current.stage() == :open and @clock_pace != :still
+
+  var last_frame = await next_frame()
+  loop {
+    now = await next_frame()
+
+    // A hidden tab gets no frames, so a long gap counts as a short one.
+    pass_time((now - last_frame).clamp(0, 250) * @clock_pace.speed)
+    last_frame = now
+  }
+}
+
+fn next_frame() -> Int {
+  (await Window.next_frame()).round().to_int() else panic("a frame's time is a number")
+}
+
+fn pass_time(elapsed: Size) {
+  for party in @current.advance(elapsed) {
+    toasts.show("The party of {party.size} gave up. You lose a star.", kind: :warning)
+  }
+}

@@ -62,7 +62,13 @@
   box-shadow: 0 2px 3px #0004;
 }
 
+.sign svg { position: absolute; inset: 0; rotate: -90deg; }
 .size { font-size: 1.45rem; }
+.patience { fill: none; stroke: #2f9e7f; stroke-width: 4; }
+.restless .patience { stroke: var(--alarm); }
+.warned .patience { stroke: white; }
+.restless { animation: fidget 0.4s infinite alternate ease-in-out; }
+@keyframes fidget { to { scale: 1.1; } }
 
 .tag {
   display: flex;

@@ -8,7 +8,9 @@ import ./harbor { Party, Waiting }
 
 pub view Piers() {
   <section class="piers" aria-label="Piers">
-    <p class="advice" role="status">{advice.line(game.current.harbor, game.proposal)}</p>
+    <p class="advice" role="status">
+      {advice.line(game.current.harbor, game.proposal, game.clock_pace)}
+    </p>
     for pier, place in game.current.harbor.piers key pier {
       <div class="pier">
         if place is some(waiting) {
@@ -21,9 +23,22 @@ pub view Piers() {
 
 view Queue(waiting: Waiting, pier: Int) {
   <div class="queue" class.warned={game.warned.has(pier)}>
-    <div class="sign"><b class="size">"{waiting.party.size}"</b></div>
+    <Sign waiting={waiting}/>
     <Crowd party={waiting.party} pier={pier}/>
     <Tag party={waiting.party} pier={pier}/>
+  </div>
+}
+
+// The party's size, in a ring that runs down with its patience.
+view Sign(waiting: Waiting) {
+  live seconds = game.current.harbor.seconds_until(waiting.gives_up_at)
+  live degrees = (waiting.gives_up_at - game.current.harbor.now) * 360 / waiting.party.patience
+
+  <div class="sign" class.restless={@seconds <= 7}>
+    <svg viewBox="-25 -25 50 50" role="img" aria-label="Gives up in {@seconds} s">
+      <circle class="patience" r="21.5" pathLength="360" stroke-dasharray="{@degrees} 360"/>
+    </svg>
+    <b class="size">"{waiting.party.size}"</b>
   </div>
 }
 

@@ -17,3 +17,17 @@ pub fn slice(tab: BrowserTab, pier: Int, people: Int) {
   tab.pointer_down()
   tab.pointer_up()
 }
+
+// Slices with the keys, which needs no layout and so is quicker.
+pub fn key_in(tab: BrowserTab, pier: Int, people: Int) {
+  tab.focus(party(pier))
+  start = number(tab.attribute(party(pier), "aria-valuenow") else "")
+  for _ in 0..(people - start).abs() / 2 {
+    tab.press(if people < start { "left" } else { "right" })
+  }
+
+  tab.press("enter")
+}
+
+pub fn number(text: Str) -> Int { text.to_int() else panic("that isn't a number") }
+pub fn stars(tab: BrowserTab) -> Text { tab.name_of(css("header .stars")) }

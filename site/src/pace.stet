@@ -1,0 +1,27 @@
+// How fast the harbor's clock runs.
+import ./fleet { has_pair }
+import ./harbor { Harbor }
+
+// Boats take this many milliseconds to clear their berths.
+pub const casting_off = 1200
+
+pub table Pace | speed: Size {
+  still        | 0
+  normal       | 1
+  hurried      | 6
+}
+
+// A day's clock starts with its first launch, and hurries whenever there's nothing to do.
+pub fn of(today: Harbor, is_untimed: Bool) -> Pace {
+  last_return = today.boats.map(boat => boat.back_at).max() else 0
+  if last_return == 0 { return :still }
+  if today.now < last_return - today.trip_time + casting_off { return :normal }
+  if not can_anyone_sail(today) { return :hurried }
+  if is_untimed { :still } else { :normal }
+}
+
+fn can_anyone_sail(today: Harbor) -> Bool {
+  today.piers.any(
+    pier => pier is some(waiting) and has_pair(today.boats, today.now, waiting.party.size)
+  )
+}
