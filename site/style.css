@@ -24,11 +24,18 @@ main {
   flex-direction: column;
   min-height: 100dvh;
   overflow-x: clip;
-  background: linear-gradient(var(--water) 55%, var(--deep-water));
+  background: linear-gradient(var(--water) calc(100% - 23rem), var(--deep-water));
   color: var(--ink);
   font-variant-numeric: lining-nums tabular-nums;
   outline: none;
 }
+
+.on-tuesday { --sky: #bfe2ea; --glow: #ffeccb; --sun: 130px 56px; }
+.on-wednesday { --sky: #a9dbf2; --glow: #e9f7f3; --sun: 70px 38px; }
+.on-thursday { --sky: #cfd6ee; --glow: #f6e9ef; --sun: -50px 36px; }
+.on-friday { --sky: #b7e3d8; --glow: #fbf3bd; --sun: -240px 40px; }
+.on-saturday { --sky: #f7dca4; --glow: #ffc48f; --sun: -70px 58px; }
+.on-sunday { --sky: #dcb8d6; --glow: #ffab85; --sun: 80px 80px; }
 
 .toasts { --toasts-inset: 4.2rem 1rem auto auto; }
 

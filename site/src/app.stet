@@ -4,12 +4,14 @@ import widgets/tooltips
 import ./banner { Banner }
 import ./game
 import ./keys
+import ./lake { Lake }
 import ./piers { Piers }
 import ./road { Road }
 
 view Page() {
   <main class="light on-{game.current.day.name}" on.keydown={keys.press(event)}>
     <Banner/>
+    <Lake/>
     <Piers/>
     <Road/>
     <toasts.ToastList/>

@@ -1,6 +1,6 @@
 .crowd {
   position: relative;
-  height: 100%;
+  flex: 1;
   border-radius: 10px;
   cursor: col-resize;
   touch-action: none;
@@ -67,7 +67,7 @@ svg { overflow: visible; pointer-events: none; }
 
 @media (width < 700px) {
   .tourist { --figure-scale: 0.68; }
-  .behind { --depth: -11px; }
+  .behind { --depth: -9px; }
   .left { --step: -3px; }
   .right { --step: 3px; }
 }

@@ -40,8 +40,8 @@
 
 .queue {
   position: relative;
-  display: grid;
-  grid-template-columns: 3.4rem minmax(0, 1fr) 8.5rem;
+  z-index: 1;
+  display: flex;
   gap: 1.2rem;
   height: 100%;
   padding-inline: 0.8rem;
@@ -55,6 +55,7 @@
   display: grid;
   place-items: center;
   align-self: end;
+  width: 3.4rem;
   aspect-ratio: 1;
   margin-bottom: 9px;
   border-radius: 50%;
@@ -74,7 +75,9 @@
   display: flex;
   gap: 0.3em;
   align-items: center;
-  place-self: end;
+  justify-content: center;
+  align-self: end;
+  width: 8rem;
   margin: 0 0 15px;
   padding: 0.15rem 0.7rem;
   border-radius: 1rem;
@@ -93,7 +96,8 @@
 @media (width < 700px) {
   .piers { padding-inline: 0.4rem; }
   .advice { font-size: 1rem; }
-  .queue { grid-template-columns: 2.7rem minmax(0, 1fr); gap: 0.6rem; padding-inline: 0.2rem 1.4rem; }
+  .queue { gap: 0.6rem; padding-inline: 0.2rem 1.4rem; }
+  .sign { width: 2.7rem; }
   .size { font-size: 1.1rem; }
-  .tag { position: absolute; right: 4px; bottom: -6px; margin: 0; padding-block: 0; font-size: 0.75rem; }
+  .tag { position: absolute; right: 4px; bottom: -5px; width: auto; margin: 0; padding-block: 0; font-size: 0.75rem; }
 }
