@@ -37,6 +37,8 @@ main {
 .on-saturday { --sky: #f7dca4; --glow: #ffc48f; --sun: -70px 58px; }
 .on-sunday { --sky: #dcb8d6; --glow: #ffab85; --sun: 80px 80px; }
 
+h2 { margin: 0; font: italic 700 1.9rem / 1.2 var(--font-heading); }
+dialog { background: var(--paper); color: var(--ink); }
 .toasts { --toasts-inset: 4.2rem 1rem auto auto; }
 
 @media (prefers-reduced-motion: reduce) {

@@ -2,6 +2,7 @@
 import widgets/toasts
 import widgets/tooltips
 import ./banner { Banner }
+import ./boatyard { Boatyard }
 import ./game
 import ./keys
 import ./lake { Lake }
@@ -14,6 +15,9 @@ view Page() {
     <Lake/>
     <Piers/>
     <Road/>
+    if game.stage == :evening and game.current.day.next() is some(tomorrow) {
+      <Boatyard tomorrow={tomorrow}/>
+    }
     <toasts.ToastList/>
     <tooltips.Tooltips/>
   </main>

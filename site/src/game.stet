@@ -2,8 +2,9 @@
 import widgets/toasts
 import ./harbor { Split }
 import ./pace
+import ./primes { Seats }
 import ./warning
-import ./week { Week }
+import ./week { Stage, Week }
 
 // A first week opens with parties of 24, 18 and 20, which can all sail in just one way.
 const first_seed = 2096
@@ -15,6 +16,13 @@ pub var is_untimed = false
 var aim: Aim? = none
 
 pub live clock_pace = pace.of(@current.harbor, @is_untimed)
+
+// The last boats of a day are seen off before the page moves on.
+pub live stage: Stage = if @current.stage() == :ruined or @clock_pace == :still {
+  @current.stage()
+} else {
+  :open
+}
 
 // An aim lapses when its party goes, so it can't fall on the next party to use that pier.
 pub live proposal: Split? = match @aim {
@@ -56,8 +64,13 @@ action settle(pier: Int) {
 
 pub fn set_untimed(is_on: Bool) { @is_untimed = is_on }
 
+pub fn open_next_day(twin: Seats) {
+  @current.open_next_day(twin)
+  @aim = none
+}
+
 task keep_time {
-  run while @current.stage() == :open and @clock_pace != :still
+  run while @current.stage() != :ruined and @clock_pace != :still
 
   var last_frame = await next_frame()
   loop {

@@ -16,6 +16,7 @@ pub fn of(today: Harbor, is_untimed: Bool) -> Pace {
   last_return = today.boats.map(boat => boat.back_at).max() else 0
   if last_return == 0 { return :still }
   if today.now < last_return - today.trip_time + casting_off { return :normal }
+  if today.is_deserted() { return :still }
   if not can_anyone_sail(today) { return :hurried }
   if is_untimed { :still } else { :normal }
 }

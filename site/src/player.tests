@@ -1,5 +1,5 @@
 // What page tests do with the game, and what they read from it.
-import test_tabs { BrowserTab, css }
+import test_tabs { BrowserTab, css, wait }
 
 pub fn party(pier: Int) -> Text { css("#party-{pier}") }
 pub fn waiting(tab: BrowserTab) -> List<Text> { tab.texts(css(".queue .size")) }
@@ -32,3 +32,14 @@ pub fn key_in(tab: BrowserTab, pier: Int, people: Int) {
 pub fn number(text: Str) -> Int { text.to_int() else panic("that isn't a number") }
 pub fn stars(tab: BrowserTab) -> Text { tab.name_of(css("header .stars")) }
 pub fn boats_in(tab: BrowserTab) -> List<Text> { tab.texts(css(".boat.moored text")) }
+
+// Sends out 5 + 19, 7 + 11 and 3 + 17, and then 5 + 19, 13 + 17 and, once they're back, 5 + 11.
+pub fn play_first_tuesday(tab: BrowserTab) {
+  tab.set_frame_rate(4)
+  for pier, people in [5, 7, 3] { key_in(tab, pier, people) }
+  wait(11s)
+  for pier, people in [19, 13] { key_in(tab, pier, people) }
+  wait(8s)
+  key_in(tab, 2, 5)
+  wait(2s)
+}

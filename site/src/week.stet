@@ -76,7 +76,7 @@ pub fn Week.launch(edit self, split: Split) -> Trip? {
 
 // Lets time pass, and returns the parties that gave up, each of which costs a star.
 pub fn Week.advance(edit self, elapsed: Size) -> List<Party> {
-  if @stage() != :open { return [] }
+  if @stage() == :ruined { return [] }
   lost = @harbor.advance(elapsed)
   for party in lost { @losses.push(Loss { day: @day, size: party.size }) }
   @stars = max(@stars - lost.size, 0)

@@ -1,0 +1,36 @@
+import test_tabs { css, open_tab, wait }
+import ./player { boats_in, key_in, play_first_tuesday }
+
+with test_tabs
+
+test "the evening sums up the day, and counts each boat's trips" {
+  tab = open_tab("/")
+  play_first_tuesday(tab)
+  expect tab.texts(css(".summary")) == ["6 parties sailed, with 132 people. Nobody gave up."]
+  expect tab.is_visible("The yard has built you the 23.")
+  expect tab.texts(css(".choice text")) == ["3", "5", "7", "11", "13", "17", "19"]
+  expect tab.texts(css(".choice small"))
+    == ["1 trip", "3 trips", "1 trip", "2 trips", "1 trip", "2 trips", "2 trips"]
+}
+
+test "the next day needs a twin, and opens with the last one chosen" {
+  tab = open_tab("/")
+  play_first_tuesday(tab)
+  for _ in 0..3 { tab.press("escape") }
+  expect tab.is_disabled("Open on Wednesday")
+  tab.click("Twin the 3")
+  tab.click("Twin the 5")
+  tab.click("Open on Wednesday")
+  wait(1m)
+  expect boats_in(tab) == ["3", "5", "5", "7", "11", "13", "17", "19", "23"]
+  expect tab.texts(css(".day > *")) == ["Wednesday", "day 2 of 6"]
+  expect tab.count(css(".queue")) == 4 and tab.count(css(".blade")) == 0
+}
+
+test "a day also ends when its last party gives up" {
+  tab = open_tab("/")
+  tab.set_frame_rate(4)
+  for pier, people in [5, 7, 3] { key_in(tab, pier, people) }
+  wait(1m)
+  expect tab.texts(css(".summary")) == ["3 parties sailed, with 62 people. 3 parties gave up."]
+}
