@@ -30,6 +30,8 @@ main {
   outline: none;
 }
 
+main.over { background: linear-gradient(var(--sky) 5rem, var(--glow) 19rem, var(--water) 0, var(--deep-water)); }
+
 .on-tuesday { --sky: #bfe2ea; --glow: #ffeccb; --sun: 130px 56px; }
 .on-wednesday { --sky: #a9dbf2; --glow: #e9f7f3; --sun: 70px 38px; }
 .on-thursday { --sky: #cfd6ee; --glow: #f6e9ef; --sun: -50px 36px; }

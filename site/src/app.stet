@@ -7,14 +7,23 @@ import ./game
 import ./keys
 import ./lake { Lake }
 import ./piers { Piers }
+import ./results { Results }
 import ./road { Road }
 
 view Page() {
-  <main class="light on-{game.current.day.name}" on.keydown={keys.press(event)}>
+  <main
+    class="light on-{game.current.day.name}"
+    class.over={game.is_over}
+    on.keydown={keys.press(event)}
+  >
     <Banner/>
-    <Lake/>
-    <Piers/>
-    <Road/>
+    if game.is_over {
+      <Results/>
+    } else {
+      <Lake/>
+      <Piers/>
+      <Road/>
+    }
     if game.stage == :evening and game.current.day.next() is some(tomorrow) {
       <Boatyard tomorrow={tomorrow}/>
     }

@@ -24,6 +24,8 @@ pub live stage: Stage = if @current.stage() == :ruined or @clock_pace == :still 
   :open
 }
 
+pub live is_over = @stage is :finished | :ruined
+
 // An aim lapses when its party goes, so it can't fall on the next party to use that pier.
 pub live proposal: Split? = match @aim {
   some(aimed) if @current.harbor.party_on(aimed.split.pier)?.id == aimed.party_id => aimed.split
@@ -66,6 +68,11 @@ pub fn set_untimed(is_on: Bool) { @is_untimed = is_on }
 
 pub fn open_next_day(twin: Seats) {
   @current.open_next_day(twin)
+  @aim = none
+}
+
+pub fn start_over() {
+  @current = Week(Random.below(1_000_000_000))
   @aim = none
 }
 

@@ -43,3 +43,10 @@ pub fn play_first_tuesday(tab: BrowserTab) {
   key_in(tab, 2, 5)
   wait(2s)
 }
+
+// Sends out only 24 = 11 + 13, which strands the 18, and lets the other five parties give up.
+pub fn lose_first_tuesday(tab: BrowserTab) {
+  tab.set_frame_rate(4)
+  key_in(tab, 0, 11)
+  wait(2m)
+}

@@ -1,0 +1,16 @@
+.results {
+  display: grid;
+  grid-template-columns: minmax(0, 1fr);
+  gap: 0.8rem;
+  width: min(100% - 1rem, 58rem);
+  margin: 0.6rem auto 2rem;
+  padding: clamp(0.8rem, 3vw, 1.6rem);
+  border-radius: 18px;
+  background: var(--paper);
+  box-shadow: 0 10px 30px #0004;
+  outline: none;
+}
+
+header { display: flex; flex-wrap: wrap; gap: 0.8rem; align-items: center; justify-content: space-between; }
+p { margin: 0; }
+.footnote { padding-top: 0.8rem; border-top: 1px solid #12303c22; color: #4d6670; font-size: 0.85rem; text-align: center; text-wrap: balance; }
