@@ -1,8 +1,16 @@
 // The end of the week.
+import widgets/tabs
 import ./game
+import ./logbook { Logbook }
 import ./plot { Plot }
 
+table Sheet | label: Str {
+  plot      | "Plot"
+  logbook   | "Logbook"
+}
+
 pub view Results() {
+  var sheet = Sheet.plot
   live played = game.current
 
   <section class="results" aria-label="Results" tabindex="-1" autofocus>
@@ -22,7 +30,21 @@ pub view Results() {
       </div>
       <button class="primary" on.click={game.start_over()}>"Sail a new week"</button>
     </header>
-    <Plot played={@played}/>
+    <tabs.Tabs
+      id="sheets"
+      aria-label="Your splits"
+      items={Sheet.all}
+      selected={@sheet}
+      on.select={@sheet = value}
+    >
+      view label(tab) { {tab.label} }
+    </tabs.Tabs>
+    <tabs.Panel id="sheets">
+      match @sheet {
+        :plot => <Plot played={@played}/>
+        :logbook => <Logbook trips={@played.trips}/>
+      }
+    </tabs.Panel>
     <p class="footnote">
       "In 1742, Goldbach guessed that every even number above 2 is the sum of two primes. "
       "Nobody has proved it yet, so this lake only books parties that its fleet can carry."
