@@ -42,6 +42,7 @@ main.over { background: linear-gradient(var(--sky) 5rem, var(--glow) 19rem, var(
 h2 { margin: 0; font: italic 700 1.9rem / 1.2 var(--font-heading); }
 dialog { background: var(--paper); color: var(--ink); }
 .toasts { --toasts-inset: 4.2rem 1rem auto auto; }
+.over .toasts { --toasts-inset: auto 1rem 1rem auto; }
 
 @media (prefers-reduced-motion: reduce) {
   *, ::backdrop { animation: none !important; transition: none !important; }

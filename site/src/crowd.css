@@ -7,7 +7,7 @@
   -webkit-tap-highlight-color: transparent;
 }
 
-.crowd:focus-visible { outline: 2px solid #fff9; outline-offset: 2px; box-shadow: none; }
+.crowd:focus-visible { outline: 2px solid #fff9; outline-offset: -3px; box-shadow: none; }
 .crowd > svg { position: absolute; inset: 0; width: 100%; height: calc(100% - 12px); }
 svg { overflow: visible; pointer-events: none; }
 

@@ -9,6 +9,8 @@
   background: var(--paper);
   box-shadow: 0 10px 30px #0004;
   outline: none;
+  --background: var(--paper);
+  --card: var(--paper);
 }
 
 header { display: flex; flex-wrap: wrap; gap: 0.8rem; align-items: center; justify-content: space-between; }

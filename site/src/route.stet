@@ -8,7 +8,7 @@ pub data Spot { x: F64, y: F64 }
 const mooring_y = 97.0
 
 // Boats shrink with distance.
-pub fn Spot.scale(self) -> F64 { 1.0 - (mooring_y - @y) * 0.0135 }
+pub fn Spot.scale(self) -> F64 { 1.0 - (mooring_y - @y) * 0.012 }
 
 pub fn mooring(berth: Int, berth_count: Int) -> Spot {
   Spot { x: (F64(berth) + 1.0) * 100.0 / (F64(berth_count) + 1.0), y: mooring_y }
