@@ -12,7 +12,7 @@ pub view Crowd(party: Party, pier: Int) {
 
   fn split_under(event: PointerEvent) -> Split? {
     if not (-overshoot <= event.x <= event.width + overshoot) { return none }
-    Split { pier, cut: cut.nearest(party.size, event.x / event.width) }
+    Split { pier, cut: cut.under_pointer(game.current.harbor, party.size, event.x, event.width) }
   }
 
   fn follow(event: PointerEvent) {

@@ -1,6 +1,10 @@
 // Where a cut falls in a party, and how each side of it stands for a boat.
+import ./fleet
 import ./harbor { Harbor }
 import ./primes { PartySize, is_prime, least_factor }
+
+// A cut that can sail attracts the pointer from this many pixels away.
+const reach = 11.0
 
 pub type Outlook = ready | away(seconds: Int) | needs_twin | not_owned | not_prime
 pub data Side { people: Int, outlook: Outlook }
@@ -12,6 +16,17 @@ pub fn nearest(size: PartySize, along: F64) -> Int {
 
   couples = size / 2
   2 * (along * F64(couples)).floor().to_int_clamped(0, couples - 1) + 1
+}
+
+// The cut for a pointer that's `x` pixels along a line. On a phone, a large party's cuts are closer
+// together than a finger can manage, so those that can sail are favored.
+pub fn under_pointer(harbor: Harbor, size: PartySize, x: F64, width: F64) -> Int {
+  pitch = width / F64(size)
+  fleet.ways(harbor.boats, harbor.now, size)
+      .flat_map(seats => [Int(seats), size - seats])
+      .filter(cut => (F64(cut) * pitch - x).abs() <= reach)
+      .min_by(cut => (F64(cut) * pitch - x).abs())
+    else nearest(size, x / width)
 }
 
 pub fn sides(harbor: Harbor, size: PartySize, cut: Int) -> (Side, Side) {

@@ -7,6 +7,15 @@ test "the pointer picks the nearest odd cut, and never goes past the ends" {
   expect nearest(24, each(1.0, 3.0)) == 23
 }
 
+test "in a cramped line, the pointer is drawn to the nearest cut that can sail" {
+  harbor = three_waiting()
+  expect under_pointer(harbor, 24, 4.0, 96.0) == 1
+  expect under_pointer(harbor, 24, 12.0, 96.0) == 5
+  expect under_pointer(harbor, 24, 26.0, 96.0) == 7
+  expect under_pointer(harbor, 24, 84.0, 96.0) == 19
+  expect under_pointer(harbor, 24, 78.0, 624.0) == 3
+}
+
 fn problems(harbor: Harbor, size: PartySize, cut: Int) -> List<Text> {
   (left, right) = sides(harbor, size, cut)
   [left, right].filter_map(one => one.problem())
