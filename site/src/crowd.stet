@@ -2,6 +2,10 @@
 import ./cut { Side }
 import ./game
 import ./harbor { Party, Split }
+import ./tourists { Line }
+
+// A line is squeezed if its pier is too short for this.
+const pixels_per_person = 26
 
 // A drag that goes this many pixels past either end of the line is called off.
 const overshoot = 24.0
@@ -21,7 +25,11 @@ pub view Crowd(party: Party, pier: Int) {
   }
 
   fn press(event: PointerEvent) {
-    if event.button != 0 or @pressed_by is not none or game.is_settling(pier) { return }
+    if event.button != 0 or @pressed_by is not none { return }
+
+    // A party from the road can take a pier at once, and the rest of a double click mustn't slice
+    // it.
+    if game.is_boarding(pier) { return }
     @pressed_by = event.id
     follow(event)
   }
@@ -71,7 +79,7 @@ pub view Crowd(party: Party, pier: Int) {
     class="crowd"
     class.refused={shake.running}
     id="party-{pier}"
-    style.max-width="{party.size * 26}px"
+    style.max-width="{party.size * pixels_per_person}px"
     tabindex="0"
     role="slider"
     aria-label="Party of {party.size}"
@@ -88,36 +96,9 @@ pub view Crowd(party: Party, pier: Int) {
     on.pointercancel={call_off()}
     on.pointerleave={if not event.touch and @pressed_by is none { call_off() }}
   >
-    <svg aria-hidden="true">
-      for place in 0..party.size {
-        <Tourist party={party} place={place} cut_at={@cut_at}/>
-      }
-    </svg>
+    <Line party={party} cut_at={@cut_at}/>
     if @cut_at is some(people) { <Blade party={party} people={people}/> }
   </div>
-}
-
-view Tourist(party: Party, place: Int, cut_at: Int?) {
-  // This scatters the clothes and faces, in a way that stays put for each party.
-  live variety = (place * place * 7 + place * 3 + party.id * 11) % 31
-
-  <svg x="{(F64(place) + 0.5) * 100.0 / F64(party.size)}%" y="100%">
-    <g
-      class="tourist coat-{@variety % 5} skin-{@variety % 3}"
-      class.behind={place % 2 == 0}
-      class.left={cut_at is some(people) and place < people}
-      class.right={cut_at is some(people) and place >= people}
-    >
-      <path class="legs" d="M -3 -1 v -9 M 3 -1 v -9"/>
-      <path class="coat" d="M -8 -8 v -9 a 8 8 0 0 1 16 0 v 9 z"/>
-      <circle class="face" cy="-30" r="6"/>
-      if @variety % 4 == 0 {
-        <path class="hat" d="M -10 -32 l 4 -2 q 6 -10 12 0 l 4 2 z"/>
-      } else {
-        <path class="hair" d="M -6.4 -30 a 6.4 6.6 0 0 1 12.8 0 q -5 -5 -12.8 0"/>
-      }
-    </g>
-  </svg>
 }
 
 view Blade(party: Party, people: Int) {
@@ -133,4 +114,11 @@ view Count(side: Side) {
   <b class="count" class.ready={side.outlook == :ready} class.away={side.outlook is :away(_)}>
     "{side.people}"
   </b>
+}
+
+// A party that has just been sliced, on its way to the boats.
+pub view Boarding(party: Party, people: Int) {
+  <div class="leaving" style.max-width="{party.size * pixels_per_person}px">
+    <Line party={party} cut_at={people} is_boarding={true}/>
+  </div>
 }

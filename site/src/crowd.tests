@@ -1,4 +1,4 @@
-import test_tabs { css, open_blank_tab, open_tab }
+import test_tabs { css, open_blank_tab, open_tab, wait }
 import ./player { advice_line, gap_after, party, point, slice, waiting }
 
 with test_tabs
@@ -61,4 +61,12 @@ test "a finger slices when it lifts, but not when it's interrupted or another on
   expect waiting(tab) == ["24", "18", "20"] and tab.texts(css(".count")) == ["5", "19"]
   tab.finger_up()
   expect waiting(tab) == ["18", "20"]
+}
+
+test "a party that's sliced is seen to board, in its two halves" {
+  tab = open_tab("/")
+  slice(tab, 1, 7)
+  expect tab.count(css(".boarding .left")) == 7 and tab.count(css(".boarding .right")) == 11
+  wait(600ms)
+  expect tab.count(css(".boarding")) == 0
 }

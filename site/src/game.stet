@@ -1,6 +1,6 @@
 // The page's state: the week that's being played, and the cut that's being considered.
 import widgets/toasts
-import ./harbor { Split }
+import ./harbor { Party, Split }
 import ./pace
 import ./primes { Seats }
 import ./warning
@@ -10,9 +10,11 @@ import ./week { Stage, Week }
 const first_seed = 2096
 
 data Aim { party_id: Int, split: Split }
+pub data Departure { party: Party, split: Split }
 
 pub var current = Week(first_seed)
 pub var is_untimed = false
+pub var departures: List<Departure> = []
 var aim: Aim? = none
 
 pub live clock_pace = pace.of(@current.harbor, @is_untimed)
@@ -49,20 +51,21 @@ pub fn stop_aiming(pier: Int) {
 
 // Returns false if the split can't sail.
 pub fn slice(split: Split) -> Bool {
+  party = @current.harbor.party_on(split.pier) else return false
   if @current.launch(split) is none { return false }
-  settle(split.pier)
+  see_off(Departure { party, split })
   true
 }
 
-// A party from the road can take a pier at once, and the second half of a double click mustn't
-// slice it.
-pub fn is_settling(pier: Int) -> Bool { settle.running_for(pier) }
+action see_off(departure: Departure) {
+  overlap if running
 
-action settle(pier: Int) {
-  restart if running for pier
-
-  await sleep(400ms)
+  @departures.push(departure)
+  await sleep(500ms)
+  @departures.retain(other => other != departure)
 }
+
+pub fn is_boarding(pier: Int) -> Bool { @departures.any(departure => departure.split.pier == pier) }
 
 pub fn set_untimed(is_on: Bool) { @is_untimed = is_on }
 

@@ -48,6 +48,9 @@
   animation: arrive 0.35s ease-out;
 }
 
+/* This covers the part of the pier between a queue's sign and its tag. */
+.departure { position: absolute; z-index: 1; inset: 0 10rem 0 5.4rem; display: flex; pointer-events: none; }
+
 @keyframes arrive { from { opacity: 0; } }
 
 .sign {
@@ -97,6 +100,7 @@
   .piers { padding-inline: 0.4rem; }
   .advice { font-size: 1rem; }
   .queue { gap: 0.6rem; padding-inline: 0.2rem 1.4rem; }
+  .departure { inset-inline: 3.5rem 1.4rem; }
   .sign { width: 2.7rem; }
   .size { font-size: 1.1rem; }
   .tag { position: absolute; right: 4px; bottom: -5px; width: auto; margin: 0; padding-block: 0; font-size: 0.75rem; }

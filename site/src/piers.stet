@@ -1,7 +1,7 @@
 // The piers, and the line of advice above them.
 import icons { Icon }
 import ./advice
-import ./crowd { Crowd }
+import ./crowd { Boarding, Crowd }
 import ./fleet
 import ./game
 import ./harbor { Party, Waiting }
@@ -15,6 +15,10 @@ pub view Piers() {
       <div class="pier">
         if place is some(waiting) {
           <Queue key={waiting.party.id} waiting={waiting} pier={pier}/>
+        }
+        for gone in game.departures key gone.party.id {
+          if gone.split.pier != pier { continue }
+          <div class="departure"><Boarding party={gone.party} people={gone.split.cut}/></div>
         }
       </div>
     }
