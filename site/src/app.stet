@@ -1,4 +1,5 @@
 // A game of splitting even parties between prime boats.
+import widgets/dialog
 import widgets/toasts
 import widgets/tooltips
 import ./banner { Banner }
@@ -6,6 +7,7 @@ import ./boatyard { Boatyard }
 import ./game
 import ./keys
 import ./lake { Lake }
+import ./pause { Pause }
 import ./piers { Piers }
 import ./results { Results }
 import ./road { Road }
@@ -27,6 +29,8 @@ view Page() {
     if game.stage == :evening and game.current.day.next() is some(tomorrow) {
       <Boatyard tomorrow={tomorrow}/>
     }
+    if game.is_paused { <Pause/> }
+    <dialog.ConfirmDialog/>
     <toasts.ToastList/>
     <tooltips.Tooltips/>
   </main>

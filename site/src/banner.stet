@@ -25,6 +25,14 @@ pub view Banner() {
         />
         "Untimed"
       </label>
+      <button
+        class="ghost icon"
+        aria-label="Pause and rules"
+        data-tip="Pause and rules"
+        on.click={game.set_paused(true)}
+      >
+        <Icon name={if game.current.harbor.now == 0 { icons.info } else { icons.pause }}/>
+      </button>
     </div>
   </header>
 }

@@ -14,6 +14,7 @@ pub data Departure { party: Party, split: Split }
 
 pub var current = Week(first_seed)
 pub var is_untimed = false
+pub var is_paused = false
 pub var departures: List<Departure> = []
 var aim: Aim? = none
 
@@ -67,6 +68,7 @@ action see_off(departure: Departure) {
 
 pub fn is_boarding(pier: Int) -> Bool { @departures.any(departure => departure.split.pier == pier) }
 
+pub fn set_paused(is_on: Bool) { @is_paused = is_on }
 pub fn set_untimed(is_on: Bool) { @is_untimed = is_on }
 
 pub fn open_next_day(twin: Seats) {
@@ -76,11 +78,13 @@ pub fn open_next_day(twin: Seats) {
 
 pub fn start_over() {
   @current = Week(Random.below(1_000_000_000))
+  @departures = []
+  @is_paused = false
   @aim = none
 }
 
 task keep_time {
-  run while @current.stage() != :ruined and @clock_pace != :still
+  run while not @is_paused and @current.stage() != :ruined and @clock_pace != :still
 
   var last_frame = await next_frame()
   loop {

@@ -1,13 +1,15 @@
 // The keys that work anywhere on the page.
 import widgets/shortcuts { Command }
+import ./game
 
-pub type Action = pick_pier(Int)
+pub type Action = pick_pier(Int) | pause
 
 pub const commands: List<Command<Action>> = [
   Command { id: :pick_pier(0), label: "First pier", keys: "1" },
   Command { id: :pick_pier(1), label: "Second pier", keys: "2" },
   Command { id: :pick_pier(2), label: "Third pier", keys: "3" },
   Command { id: :pick_pier(3), label: "Fourth pier", keys: "4" },
+  Command { id: :pause, label: "Pause", keys: "p" },
 ]
 
 var listener = shortcuts.Listener()
@@ -15,6 +17,9 @@ var listener = shortcuts.Listener()
 pub fn press(event: KeyEvent) {
   chosen = @listener.press(event, commands) else return
   match chosen {
-    :pick_pier(pier) => Window.focus("party-{pier}")
+    :pick_pier(pier) => if game.current.harbor.party_on(pier) is not none {
+      Window.focus("party-{pier}")
+    }
+    :pause => game.set_paused(true)
   }
 }

@@ -1,0 +1,43 @@
+// The pause screen, which also explains the game.
+import widgets/dialog
+import widgets/shortcuts
+import ./game
+import ./keys
+import ./timetable { trip_time }
+
+pub view Pause() {
+  <dialog.Dialog class="pause" aria-label="Paused" on.close={game.set_paused(false)}>
+    <h2>"Harbor rules"</h2>
+    <ul>
+      <li>
+        <b>"Every boat is prime, and every party is even. "</b>
+        "Slice a party so that it exactly fills two boats. They'll be away for {trip_time / 1000} seconds."
+      </li>
+      <li>
+        <b>"Look before you slice. "</b>
+        "Any waiting party that your cut would leave without a pair turns red. The coaches get no warning, so watch the road."
+      </li>
+      <li>
+        <b>"Last until Sunday night. "</b>
+        "A party that gives up costs a star, and a day on which nobody does wins one back."
+      </li>
+    </ul>
+    <p>
+      "Point and click, or slide a finger and lift it. Slide off either end to change your mind. "
+      "With the keys, pick a pier, move the cut with ← and →, and press Enter."
+    </p>
+    <shortcuts.Sheet commands={keys.commands}/>
+    <footer>
+      <button class="ghost" on.click={await abandon_week()}>"Start a new week"</button>
+      <button class="primary" autofocus on.click={game.set_paused(false)}>
+        "Back to the lake"
+      </button>
+    </footer>
+  </dialog.Dialog>
+}
+
+fn abandon_week() {
+  if await dialog.confirm("Abandon this week?", accept: "Abandon it", is_destructive: true) {
+    game.start_over()
+  }
+}
