@@ -1,6 +1,7 @@
 // The title, the score and the controls, across the sky.
 import icons { Icon }
 import ./game
+import ./saved
 import ./timetable { Day }
 import ./week { max_stars }
 
@@ -20,8 +21,8 @@ pub view Banner() {
         <input
           type="checkbox"
           role="switch"
-          checked={game.is_untimed}
-          on.change={game.set_untimed(checked)}
+          checked={saved.is_untimed}
+          on.change={saved.set_untimed(checked)}
         />
         "Untimed"
       </label>

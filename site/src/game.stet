@@ -3,6 +3,7 @@ import widgets/toasts
 import ./harbor { Party, Split }
 import ./pace
 import ./primes { Seats }
+import ./saved
 import ./warning
 import ./week { Stage, Week }
 
@@ -12,13 +13,12 @@ const first_seed = 2096
 data Aim { party_id: Int, split: Split }
 pub data Departure { party: Party, split: Split }
 
-pub var current = Week(first_seed)
-pub var is_untimed = false
+pub var current = if saved.best == 0 { Week(first_seed) } else { random_week() }
 pub var is_paused = false
 pub var departures: List<Departure> = []
 var aim: Aim? = none
 
-pub live clock_pace = pace.of(@current.harbor, @is_untimed)
+pub live clock_pace = pace.of(@current.harbor, saved.is_untimed)
 
 // The last boats of a day are seen off before the page moves on.
 pub live stage: Stage = if @current.stage() == :ruined or @clock_pace == :still {
@@ -69,7 +69,6 @@ action see_off(departure: Departure) {
 pub fn is_boarding(pier: Int) -> Bool { @departures.any(departure => departure.split.pier == pier) }
 
 pub fn set_paused(is_on: Bool) { @is_paused = is_on }
-pub fn set_untimed(is_on: Bool) { @is_untimed = is_on }
 
 pub fn open_next_day(twin: Seats) {
   @current.open_next_day(twin)
@@ -77,10 +76,18 @@ pub fn open_next_day(twin: Seats) {
 }
 
 pub fn start_over() {
-  @current = Week(Random.below(1_000_000_000))
+  @current = random_week()
   @departures = []
   @is_paused = false
   @aim = none
+}
+
+fn random_week() -> Week { Week(Random.below(1_000_000_000)) }
+
+task keep_score {
+  run while @is_over
+
+  saved.record_score(@current.carried())
 }
 
 task keep_time {

@@ -16,3 +16,4 @@
 header { display: flex; flex-wrap: wrap; gap: 0.8rem; align-items: center; justify-content: space-between; }
 p { margin: 0; }
 .footnote { padding-top: 0.8rem; border-top: 1px solid #12303c22; color: #4d6670; font-size: 0.85rem; text-align: center; text-wrap: balance; }
+.best { color: var(--water); font-weight: 700; }

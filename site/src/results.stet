@@ -3,6 +3,7 @@ import widgets/tabs
 import ./game
 import ./logbook { Logbook }
 import ./plot { Plot }
+import ./saved
 
 table Sheet | label: Str {
   plot      | "Plot"
@@ -26,6 +27,13 @@ pub view Results() {
         <p class="summary">
           "You carried {@played.carried().with_commas()} people in {@played.trips.size.with_noun("party", "parties")}, "
           "and {@played.losses.size.with_noun("party", "parties")} gave up."
+        </p>
+        <p class="best">
+          if @played.carried() >= saved.best {
+            "That's your best yet."
+          } else {
+            "Your best is {saved.best.with_commas()}."
+          }
         </p>
       </div>
       <button class="primary" on.click={game.start_over()}>"Sail a new week"</button>
