@@ -28,6 +28,14 @@ pub view Banner() {
       </label>
       <button
         class="ghost icon"
+        aria-label={if saved.is_muted { "Unmute" } else { "Mute" }}
+        data-tip="Sound"
+        on.click={saved.toggle_muted()}
+      >
+        <Icon name={if saved.is_muted { icons.volume_x } else { icons.volume_2 }}/>
+      </button>
+      <button
+        class="ghost icon"
         aria-label="Pause and rules"
         data-tip="Pause and rules"
         on.click={game.set_paused(true)}

@@ -4,6 +4,7 @@ import ./harbor { Party, Split }
 import ./pace
 import ./primes { Seats }
 import ./saved
+import ./sound
 import ./warning
 import ./week { Stage, Week }
 
@@ -53,7 +54,8 @@ pub fn stop_aiming(pier: Int) {
 // Returns false if the split can't sail.
 pub fn slice(split: Split) -> Bool {
   party = @current.harbor.party_on(split.pier) else return false
-  if @current.launch(split) is none { return false }
+  trip = @current.launch(split) else return false
+  sound.cast_off(trip)
   see_off(Departure { party, split })
   true
 }
@@ -109,6 +111,7 @@ fn next_frame() -> Int {
 
 fn pass_time(elapsed: Size) {
   for party in @current.advance(elapsed) {
+    sound.give_up()
     toasts.show("The party of {party.size} gave up. You lose a star.", kind: :warning)
   }
 }

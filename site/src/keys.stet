@@ -1,8 +1,9 @@
 // The keys that work anywhere on the page.
 import widgets/shortcuts { Command }
 import ./game
+import ./saved
 
-pub type Action = pick_pier(Int) | pause
+pub type Action = pick_pier(Int) | pause | mute
 
 pub const commands: List<Command<Action>> = [
   Command { id: :pick_pier(0), label: "First pier", keys: "1" },
@@ -10,6 +11,7 @@ pub const commands: List<Command<Action>> = [
   Command { id: :pick_pier(2), label: "Third pier", keys: "3" },
   Command { id: :pick_pier(3), label: "Fourth pier", keys: "4" },
   Command { id: :pause, label: "Pause", keys: "p" },
+  Command { id: :mute, label: "Mute", keys: "m" },
 ]
 
 var listener = shortcuts.Listener()
@@ -21,5 +23,6 @@ pub fn press(event: KeyEvent) {
       Window.focus("party-{pier}")
     }
     :pause => game.set_paused(true)
+    :mute => saved.toggle_muted()
   }
 }

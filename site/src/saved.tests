@@ -19,3 +19,12 @@ test "a worse week doesn't replace a best from another tab" {
   lose_first_tuesday(tab)
   expect tab.is_visible("Your best is 1,500.") and tab.stored(:local, "best") == "1500"
 }
+
+test "the sound can be muted by its button or its key, and stays that way" {
+  tab = open_tab("/")
+  tab.click("Mute")
+  tab.reload()
+  expect tab.is_visible("Unmute")
+  tab.press("m")
+  expect tab.is_visible("Mute")
+}
