@@ -15,6 +15,7 @@ small { color: inherit; }
 
 .score { display: flex; gap: 1.6rem; align-items: center; white-space: nowrap; }
 .controls { display: flex; gap: 0.1rem; align-items: center; }
+.controls button { color: var(--ink); }
 .controls label { margin: 0 0.5rem 0 0; }
 
 .stars { display: inline-flex; gap: 1px; font-size: 1.2rem; }

@@ -51,7 +51,6 @@ text { fill: var(--ink); font-size: 24px; font-weight: 700; letter-spacing: -1px
 
 /* On a narrow screen, a large fleet moors in two rows. */
 @media (width < 860px) {
-  .lake { min-height: 250px; }
   .crowded { --boat-width: 42px; }
   .crowded .back-row { margin-top: -40px; }
 }

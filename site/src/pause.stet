@@ -26,7 +26,7 @@ pub view Pause() {
       "Point and click, or slide a finger and lift it. Slide off either end to change your mind. "
       "With the keys, pick a pier, move the cut with ← and →, and press Enter."
     </p>
-    <shortcuts.Sheet commands={keys.commands}/>
+    <shortcuts.Sheet class="key-list" commands={keys.commands}/>
     <footer>
       <button class="ghost" on.click={await abandon_week()}>"Start a new week"</button>
       <button class="primary" autofocus on.click={game.set_paused(false)}>

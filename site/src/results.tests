@@ -79,6 +79,9 @@ fn play_day(tab: BrowserTab) -> List<(Int, Int)> {
 
 fn play_week(tab: BrowserTab) -> List<(Int, Int)> {
   tab.set_frame_rate(4)
+
+  // Sound would move the test to Chromium, which is five times slower.
+  tab.click("Mute")
   var sailed = play_day(tab)
   for twin in [7, 13, 5, 19, 11] {
     tab.click("Twin the {twin}")
