@@ -1,5 +1,5 @@
-import test_tabs { BrowserTab, css, open_tab, role, wait }
-import ./player { boats_in, key_in, lose_first_tuesday, number, party, stars, waiting }
+import test_tabs { css, open_tab, role }
+import ./player { boats_in, lose_first_tuesday, stars, waiting }
 
 with test_tabs
 
@@ -36,76 +36,4 @@ test "the logbook lists the trips" {
   lose_first_tuesday(tab)
   tab.click("Logbook")
   expect tab.texts(css("tbody td")) == ["1", "Tuesday", "24", "11 + 13", "1"]
-}
-
-// The sizes on the piers, where 0 stands for an empty one.
-fn pier_sizes(tab: BrowserTab) -> List<Int> {
-  List.filled_by(4, pier => {
-    if tab.count(party(pier)) == 0 { return 0 }
-    number(tab.attribute(party(pier), "aria-valuemax") else "")
-  })
-}
-
-// The longest run of (pier, cut) moves that these boats allow, from this pier on.
-fn best_moves(sizes: [Int], free: [Int], pier: Int) -> List<(Int, Int)> {
-  if pier == sizes.size { return [] }
-  var best = best_moves(sizes, free, pier + 1)
-  for b in 0..free.size {
-    for a in 0..b {
-      if free[a] + free[b] != sizes[pier] { continue }
-      rest = best_moves(sizes, free[..a] + free[a + 1..b] + free[b + 1..], pier + 1)
-      if rest.size + 1 >= best.size { best = [(pier, free[a])] + rest }
-    }
-  }
-
-  best
-}
-
-// Plays by what the page shows until the day is over, and returns the pairs of boats that sailed.
-fn play_day(tab: BrowserTab) -> List<(Int, Int)> {
-  var sailed = List<(Int, Int)>()
-  while tab.count(css(".boatyard, .results")) == 0 {
-    sizes = pier_sizes(tab)
-    for (pier, people) in best_moves(sizes, boats_in(tab).map(text => number(text)), 0) {
-      key_in(tab, pier, people)
-      sailed.push((people, sizes[pier] - people))
-    }
-
-    wait(1s)
-  }
-
-  sailed
-}
-
-fn play_week(tab: BrowserTab) -> List<(Int, Int)> {
-  tab.set_frame_rate(4)
-
-  // Sound would move the test to Chromium, which is five times slower.
-  tab.click("Mute")
-  var sailed = play_day(tab)
-  for twin in [7, 13, 5, 19, 11] {
-    tab.click("Twin the {twin}")
-    tab.click(css(".boatyard .primary"))
-    sailed += play_day(tab)
-  }
-
-  sailed
-}
-
-test "a careful player finishes the week, and the plot has just the splits that they made" {
-  set_time_limit(2m)
-  tab = open_tab("/")
-  sailed = play_week(tab)
-  expect tab.is_visible("You saw the week out")
-  people = sailed.sum(((small, large)) => small + large).with_commas()
-  lost = (74 - sailed.size).with_noun("party", "parties")
-  expect tab.texts(css(".summary"))
-    == ["You carried {people} people in {sailed.size} parties, and {lost} gave up."]
-  expect tab.count(css(".dot.used")) == Set.of(sailed).size
-  for (small, large) in sailed {
-    uses = sailed.count(pair => pair == (small, large))
-    expect tab.count(
-      css(".dot.used[aria-label^='{small + large} = {small} + {large}, used {uses} time']")
-    ) == 1
-  }
 }

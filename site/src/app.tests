@@ -1,0 +1,123 @@
+// Tests of the page as a whole.
+import test_tabs { BrowserTab, css, open_tab, wait }
+import ./player { boats_in, key_in, lose_first_tuesday, number, party }
+
+with test_tabs
+
+// The sizes on the piers, where 0 stands for an empty one.
+fn pier_sizes(tab: BrowserTab) -> List<Int> {
+  List.filled_by(4, pier => {
+    if tab.count(party(pier)) == 0 { return 0 }
+    number(tab.attribute(party(pier), "aria-valuemax") else "")
+  })
+}
+
+// The longest run of (pier, cut) moves that these boats allow, from this pier on.
+fn best_moves(sizes: [Int], free: [Int], pier: Int) -> List<(Int, Int)> {
+  if pier == sizes.size { return [] }
+  var best = best_moves(sizes, free, pier + 1)
+  for b in 0..free.size {
+    for a in 0..b {
+      if free[a] + free[b] != sizes[pier] { continue }
+      rest = best_moves(sizes, free[..a] + free[a + 1..b] + free[b + 1..], pier + 1)
+      if rest.size + 1 >= best.size { best = [(pier, free[a])] + rest }
+    }
+  }
+
+  best
+}
+
+fn plan(tab: BrowserTab) -> List<(Int, Int)> {
+  best_moves(pier_sizes(tab), boats_in(tab).map(text => number(text)), 0)
+}
+
+// Plays by what the page shows until the day is over, and returns the pairs of boats that sailed.
+fn play_day(tab: BrowserTab) -> List<(Int, Int)> {
+  var sailed = List<(Int, Int)>()
+  while tab.count(css(".boatyard, .results")) == 0 {
+    sizes = pier_sizes(tab)
+    for (pier, people) in plan(tab) {
+      key_in(tab, pier, people)
+      sailed.push((people, sizes[pier] - people))
+    }
+
+    wait(1s)
+  }
+
+  sailed
+}
+
+// Plays a day for each twin, and opens the one after.
+fn play_days(tab: BrowserTab, twins: [Int]) -> List<(Int, Int)> {
+  var sailed = List<(Int, Int)>()
+  for twin in twins {
+    sailed += play_day(tab)
+    tab.click("Twin the {twin}")
+    tab.click(css(".boatyard .primary"))
+  }
+
+  sailed
+}
+
+fn open_quick_tab() -> BrowserTab {
+  tab = open_tab("/")
+  tab.set_frame_rate(4)
+
+  // Sound would move the test to Chromium, which is five times slower.
+  tab.click("Mute")
+  tab
+}
+
+test "a careful player finishes the week, and the plot has just the splits that they made" {
+  set_time_limit(2m)
+  tab = open_quick_tab()
+  sailed = play_days(tab, [7, 13, 5, 19, 11]) + play_day(tab)
+  expect tab.is_visible("You saw the week out")
+  people = sailed.sum(((small, large)) => small + large).with_commas()
+  lost = (74 - sailed.size).with_noun("party", "parties")
+  expect tab.texts(css(".summary"))
+    == ["You carried {people} people in {sailed.size} parties, and {lost} gave up."]
+  expect tab.count(css(".dot.used")) == Set.of(sailed).size
+  for (small, large) in sailed {
+    uses = sailed.count(pair => pair == (small, large))
+    expect tab.count(
+      css(".dot.used[aria-label^='{small + large} = {small} + {large}, used {uses} time']")
+    ) == 1
+  }
+}
+
+test "the rest of a double click doesn't fall on the party that takes the pier" {
+  set_time_limit(2m)
+  tab = open_quick_tab()
+  _ = play_days(tab, [7, 13, 5])
+
+  // On Friday, the second coach comes two seconds before the first one's parties give up.
+  moves = plan(tab)
+  key_in(tab, moves[0].0, moves[0].1)
+  wait(24.6s)
+  expect tab.texts(css(".due"))[0] == "here"
+  (pier, people) = moves[1]
+  key_in(tab, pier, people)
+  carried = tab.texts(css(".carried b"))
+  wait(300ms)
+  tab.click(party(pier))
+  expect tab.texts(css(".carried b")) == carried and tab.count(css(".refused")) == 0
+  wait(300ms)
+  tab.click(party(pier))
+  expect tab.texts(css(".carried b")) != carried or tab.count(css(".refused")) == 1
+}
+
+test "the lake and the results fit a phone" {
+  tab = open_tab("/")
+  tab.resize(360, 680)
+  road = tab.bounding_box(css(".road"))
+  expect road.y + road.height <= 681.0
+  for box in tab.bounding_boxes(css(".boat, .crowd, .tag, .controls")) {
+    expect box.x >= 0.0 and box.x + box.width <= 360.0
+  }
+
+  lose_first_tuesday(tab)
+  expect not tab.overflows_horizontally(css(".results"))
+}
+
+test "clicking and typing at random breaks nothing" { open_quick_tab().run_random_steps(80) }
