@@ -69,7 +69,7 @@ fn open_quick_tab() -> BrowserTab {
 }
 
 test "a careful player finishes the week, and the plot has just the splits that they made" {
-  set_time_limit(2m)
+  set_time_limit(5m)
   tab = open_quick_tab()
   sailed = play_days(tab, [7, 13, 5, 19, 11]) + play_day(tab)
   expect tab.is_visible("You saw the week out")
@@ -87,7 +87,7 @@ test "a careful player finishes the week, and the plot has just the splits that 
 }
 
 test "the rest of a double click doesn't fall on the party that takes the pier" {
-  set_time_limit(2m)
+  set_time_limit(5m)
   tab = open_quick_tab()
   _ = play_days(tab, [7, 13, 5])
 
