@@ -1,6 +1,6 @@
 // Tests of the page as a whole.
 import test_tabs { BrowserTab, css, open_tab, wait }
-import ./player { boats_in, key_in, lose_first_tuesday, number, party }
+import ./player { boats_in, key_in, lose_first_tuesday, number, party, waiting }
 
 with test_tabs
 
@@ -80,9 +80,9 @@ test "a careful player finishes the week, and the plot has just the splits that 
   expect tab.count(css(".dot.used")) == Set.of(sailed).size
   for (small, large) in sailed {
     uses = sailed.count(pair => pair == (small, large))
-    expect tab.count(
-      css(".dot.used[aria-label^='{small + large} = {small} + {large}, used {uses} time']")
-    ) == 1
+    dot = css(".dot.used[aria-label^='{small + large} = {small} + {large}, used {uses} time']")
+    expect tab.count(dot) == 1
+    expect tab.attribute(dot, "r") == "{4.0 + 3.5 * F64(uses).sqrt()}"
   }
 }
 
@@ -121,3 +121,14 @@ test "the lake and the results fit a phone" {
 }
 
 test "clicking and typing at random breaks nothing" { open_quick_tab().run_random_steps(80) }
+
+test "each coach on the road shows its own parties, who then take the piers" {
+  set_time_limit(5m)
+  tab = open_quick_tab()
+  _ = play_days(tab, [7, 13])
+  expect tab.texts(css(".due")) == ["in 36 s", "in 72 s"] and tab.count(css(".coach b")) == 8
+  coming = tab.texts(css(".coach b"))
+  for (pier, people) in plan(tab) { key_in(tab, pier, people) }
+  wait(10s)
+  expect waiting(tab) == coming[..4] and tab.texts(css(".coach b")) == coming[4..]
+}

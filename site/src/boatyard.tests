@@ -8,6 +8,10 @@ test "the evening sums up the day, and counts each boat's trips" {
   play_first_tuesday(tab)
   expect tab.texts(css(".summary")) == ["6 parties sailed, with 132 people. Nobody gave up."]
   expect tab.is_visible("The yard has built you the 23.")
+  expect tab.has_text(
+    css(".delivery"),
+    "Wednesday brings 8 parties, who will wait 30 seconds each.",
+  )
   expect tab.texts(css(".choice text")) == ["3", "5", "7", "11", "13", "17", "19"]
   expect tab.texts(css(".choice small"))
     == ["1 trip", "3 trips", "1 trip", "2 trips", "1 trip", "2 trips", "2 trips"]
@@ -33,4 +37,17 @@ test "a day also ends when its last party gives up" {
   for pier, people in [5, 7, 3] { key_in(tab, pier, people) }
   wait(1m)
   expect tab.texts(css(".summary")) == ["3 parties sailed, with 62 people. 3 parties gave up."]
+}
+
+// Wednesday's first coach has parties of 24, 24, 20 and 12, and its second is left to give up.
+test "a second evening counts only its own day" {
+  tab = open_tab("/")
+  play_first_tuesday(tab)
+  tab.click("Twin the 5")
+  tab.click("Open on Wednesday")
+  for pier, people in [5, 11, 3, 5] { key_in(tab, pier, people) }
+  wait(45s)
+  expect tab.texts(css(".summary")) == ["4 parties sailed, with 80 people. 4 parties gave up."]
+  expect tab.texts(css(".choice small"))[..2] == ["1 trip", "2 trips"]
+  expect tab.is_disabled("Open on Thursday")
 }

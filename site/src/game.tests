@@ -36,10 +36,15 @@ test "a party that gives up costs a star, and a drag on it doesn't pass to the n
   key_in(tab, 2, 3)
   point(tab, 0, 5)
   tab.pointer_down()
-  wait(46s)
+  wait(37s)
+  expect tab.count(css(".restless")) == 0 and tab.count(css(".blade")) == 1
+  wait(2s)
+  expect tab.count(css(".restless")) == 1
+  wait(7s)
   expect stars(tab) == "4 of 5 stars" and tab.count(css(".star.kept")) == 4
   expect tab.is_visible("The party of 24 gave up. You lose a star.")
   expect becomes_true(5s, () => waiting(tab) == ["24", "30", "16"])
+  expect tab.count(css(".blade")) == 0
   tab.pointer_up()
   expect waiting(tab) == ["24", "30", "16"]
 }
