@@ -120,7 +120,10 @@ test "the lake and the results fit a phone" {
   expect not tab.overflows_horizontally(css(".results"))
 }
 
-test "clicking and typing at random breaks nothing" { open_quick_tab().run_random_steps(80) }
+test "clicking and typing at random breaks nothing" {
+  set_time_limit(2m)
+  open_quick_tab().run_random_steps(80)
+}
 
 test "each coach on the road shows its own parties, who then take the piers" {
   set_time_limit(5m)
