@@ -3,6 +3,7 @@ import ./fleet { Boat, Pair, can_carry, find_pair, owns_pair }
 import ./primes { PartySize }
 
 pub const pier_count = 4
+const no_parties: List<Waiting?> = List.filled(pier_count, none)
 
 // A party takes a pier once it's due and one is free, and its patience only runs down there. Times
 // are in milliseconds.
@@ -19,6 +20,7 @@ pub type Harbor {
   pub readonly trip_time: Int where it > 0,
   pub readonly now: Int = 0,
 }
+  claim @piers.size == pier_count
   // The fleet owns a pair for every party, whether it's on its way or waiting.
   claim every party in @road { owns_pair(@boats, party.size) }
   claim every pier in @piers {
@@ -28,8 +30,11 @@ pub type Harbor {
 pub fn Harbor.new(take boats: List<Boat>, take road: List<Party>, trip_time: Int) -> Harbor {
   require trip_time > 0
   proved require every party in road { owns_pair(boats, party.size) }
+  claim result.boats == boats and result.trip_time == trip_time and result.now == 0
+  claim are_seated(road, no_parties, result)
+  claim result.parties_left() == road.size
 
-  var harbor = Harbor { boats, road, piers: List.filled(pier_count, none), trip_time }
+  var harbor = Harbor { boats, road, piers: no_parties, trip_time }
   harbor.fill_piers()
   harbor
 }
@@ -37,6 +42,10 @@ pub fn Harbor.new(take boats: List<Boat>, take road: List<Party>, trip_time: Int
 pub fn Harbor.party_on(self, pier: Int) -> Party? {
   waiting = try try @piers.get(pier)
   waiting.party
+}
+
+pub spec fn Harbor.parties_left(self) -> Int {
+  @road.size + @piers.count(place => place is not none)
 }
 
 // The boats that a split would send out, or none if they aren't both in.
@@ -68,8 +77,10 @@ pub fn Harbor.launch(edit self, split: Split) -> Pair? {
     }
   }
 
-  // That party has gone, and no other.
-  claim @road == before.road
+  // That party has gone, and the others wait just where and as long as they would have.
+  claim @road == before.road and @trip_time == before.trip_time
+  claim every pier, place in before.piers { pier == split.pier or @piers[pier] == place }
+  claim if result is not none { @parties_left() == before.parties_left() - 1 }
   claim if result is not none {
     every pier: Int {
       @party_on(pier) == if pier == split.pier { none } else { before.party_on(pier) }
@@ -93,9 +104,56 @@ pub fn Harbor.launch(edit self, split: Split) -> Pair? {
   pair
 }
 
+spec fn has_given_up(place: Waiting?, now: Int) -> Bool {
+  place is some(waiting) and waiting.gives_up_at <= now
+}
+
+// The parties on these piers whose patience is over by this time.
+pub spec fn out_of_patience(piers: [Waiting?], now: Int) -> [Party] {
+  piers.filter_map(place => if has_given_up(place, now) { place?.party } else { none })
+}
+
+// The piers once those parties have gone.
+spec fn vacated(piers: [Waiting?], now: Int) -> [Waiting?] {
+  piers.map(place => if has_given_up(place, now) { none } else { place })
+}
+
+// What a pier holds once the first few parties on the road have taken the free piers in turn.
+spec fn holds(place: Waiting?, piers: [Waiting?], pier: Int, arrivals: [Party], now: Int) -> Bool {
+  turn = piers[..pier].count(earlier => earlier is none)
+  if piers[pier] is none and turn < arrivals.size {
+    place is some(waiting)
+      and waiting.party == arrivals[turn]
+      and waiting.gives_up_at == now + arrivals[turn].patience
+  } else {
+    place == piers[pier]
+  }
+}
+
+// Whether the parties that are due have left this road for the free piers, in their order.
+spec fn are_seated(road: [Party], piers: [Waiting?], after: Harbor) -> Bool {
+  seated = road.size - after.road.size
+
+  // They come off the front of the road, none of them early, and no more than there's room for.
+  0 <= seated <= piers.count(place => place is none)
+    and after.road == road[seated..]
+    and (every turn in 0..seated { road[turn].due_at <= after.now })
+    // The next one isn't kept from a free pier once it's due.
+    and (if after.road.first() is some(next) and next.due_at <= after.now {
+      every place in after.piers { place is not none }
+    })
+    and after.piers.size == piers.size
+    and every pier, place in after.piers { holds(place, piers, pier, road[..seated], after.now) }
+}
+
 // Lets time pass, and returns the parties that gave up.
 pub fn Harbor.advance(edit self, elapsed: Size) -> List<Party> {
-  claim @now == old @now + elapsed and @boats == old @boats
+  claim @now == old @now + elapsed and @boats == old @boats and @trip_time == old @trip_time
+  claim result == out_of_patience(old @piers, @now)
+  claim are_seated(old @road, vacated(old @piers, @now), self)
+
+  // Nobody vanishes, or is counted twice.
+  claim @parties_left() + result.size == old @parties_left()
 
   // Nobody is moved off a pier while they still have patience.
   claim every pier, place in old @piers {
@@ -111,12 +169,31 @@ pub fn Harbor.advance(edit self, elapsed: Size) -> List<Party> {
     }
   }
 
+  prove @piers == vacated(old @piers, @now)
   @fill_piers()
   lost
 }
 
 fn Harbor.fill_piers(edit self) {
+  claim identical(self, Harbor { ..old self, road: @road, piers: @piers })
+  claim are_seated(old @road, old @piers, self)
+  claim @parties_left() == old @parties_left()
+
+  spec road = @road
+  spec piers = @piers
   for pier in 0..@piers.size {
+    spec seated = road.size - @road.size
+    spec free = piers[..pier].count(place => place is none)
+
+    invariant 0 <= seated <= free and @road == road[seated..]
+    invariant every turn in 0..seated { road[turn].due_at <= @now }
+    invariant if @road.first() is some(next) and next.due_at <= @now {
+      seated == free and every done in 0..pier { @piers[done] is not none }
+    }
+
+    invariant every done in 0..pier { holds(@piers[done], piers, done, road[..seated], @now) }
+    invariant every later in pier..@piers.size { @piers[later] == piers[later] }
+
     if @piers[pier] is none and @road.first() is some(party) and party.due_at <= @now {
       @piers[pier] = Waiting { party, gives_up_at: @now + party.patience }
       _ = @road.remove(0)
