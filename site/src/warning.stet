@@ -33,6 +33,9 @@ pub fn stranded_by(harbor: Harbor, split: Split) -> List<Int> {
     result.is_empty()
   }
 
+  // Each is listed once, in the order of the piers.
+  claim result == range_list(0, harbor.piers.size).filter(pier => result.has(pier))
+
   // Trying the split on a copy means that the warning can't disagree with the launch.
   var after = copy harbor
   if after.launch(split) is none { return [] }
@@ -41,6 +44,7 @@ pub fn stranded_by(harbor: Harbor, split: Split) -> List<Int> {
 
 fn stuck_piers(harbor: Harbor) -> List<Int> {
   claim every pier: Int { result.has(pier) == is_stuck(harbor, pier) }
+  claim result == range_list(0, harbor.piers.size).filter(pier => is_stuck(harbor, pier))
 
   var piers = List<Int>()
   for pier in 0..harbor.piers.size {

@@ -1,10 +1,10 @@
 // A whole game: six days at the harbor, with a fleet that grows each evening.
 import random { Rng }
-import ./fleet { Boat }
-import ./harbor { Harbor, Party, Split }
+import ./fleet { Boat, can_carry }
+import ./harbor { Harbor, Party, Split, out_of_patience }
 import ./primes { PartySize, Seats, next_seats }
 import ./timetable { Day, book_parties, trip_time }
-import ./warning { stranded_by }
+import ./warning { is_stuck, stranded_by }
 
 pub const max_stars = 5
 const first_fleet: List<Seats> = [3, 5, 7, 11, 13, 17, 19]
@@ -56,17 +56,78 @@ pub fn Week.next_boat(self) -> Seats {
   next_seats(@fleet_seats().max() else panic("the fleet is never empty"))
 }
 
+// A claim can't call a method that edits, so it names what the harbor should become by these.
+fn launched(take today: Harbor, split: Split) -> Harbor {
+  _ = today.launch(split)
+  today
+}
+
+fn advanced(take today: Harbor, elapsed: Size) -> Harbor {
+  _ = today.advance(elapsed)
+  today
+}
+
 // Sends a party out if its boats are in. Ending a day without losing anybody wins back a star.
 pub fn Week.launch(edit self, split: Split) -> Trip? {
+  spec before = old @harbor
+  spec people = before.party_on(split.pier)?.size else 0
+
   claim match result {
     some(trip) => @trips == old @trips + [trip]
     none => identical(self, old self)
   }
 
+  // While there's a star left, a split is accepted just when two boats that are in fit it.
+  claim (result is not none)
+    == (old @stars > 0 and any a in 0..before.boats.size {
+      any b in 0..before.boats.size {
+        can_carry(before.boats, before.now, a, b, people) and before.boats[a].seats == split.cut
+      }
+    })
+
+  // The trip that's logged is the party that left, in the two boats that left.
+  claim if result is not none { @harbor == launched(before, split) }
+  claim if result is some(trip) {
+    trip.day == @day and trip.size == people and any a in 0..before.boats.size {
+      any b in 0..before.boats.size {
+        can_carry(before.boats, before.now, a, b, people)
+          and before.boats[a].seats == trip.small
+          and before.boats[b].seats == trip.large
+          and every berth, boat in @harbor.boats {
+            (boat != before.boats[berth]) == (berth == a or berth == b)
+          }
+      }
+    }
+  }
+
+  // The warning comes true: the parties that it marked are the ones that now have no pair.
+  claim if result is not none {
+    every pier: Int {
+      stranded_by(before, split).has(pier) == is_stuck(@harbor, pier)
+    }
+  }
+
+  // The trip is blamed for just the parties that had a pair before it, and have none now.
+  claim if result is some(trip) {
+    trip.stranded == range_list(0, before.piers.size)
+      .count(pier => is_stuck(@harbor, pier) and not is_stuck(before, pier))
+  }
+
+  claim if result is not none and @harbor.is_deserted() and @losses.all(loss => loss.day != @day) {
+    @stars == min(old @stars + 1, max_stars)
+  } else {
+    @stars == old @stars
+  }
+
+  claim @day == old @day and @losses == old @losses
+
   if @stage() != :open { return none }
   size = (try @harbor.party_on(split.pier)).size
-  stranded = stranded_by(@harbor, split).count(pier => not warning.is_stuck(@harbor, pier))
+  marked = stranded_by(@harbor, split)
+  stranded = marked.count(pier => not is_stuck(@harbor, pier))
   pair = try @harbor.launch(split)
+  prove every pier: Int { marked.has(pier) == is_stuck(@harbor, pier) }
+  proof blame_follows_warning(marked, before, @harbor)
   (left, right) = (@harbor.boats[pair.left].seats, @harbor.boats[pair.right].seats)
   trip = Trip { day: @day, size, small: min(left, right), large: max(left, right), stranded }
   @trips.push(trip)
@@ -74,8 +135,29 @@ pub fn Week.launch(edit self, split: Split) -> Trip? {
   trip
 }
 
+proof fn blame_follows_warning(marked: [Int], before: Harbor, after: Harbor) {
+  spec piers = range_list(0, before.piers.size)
+
+  require marked == piers.filter(pier => marked.has(pier))
+  require every pier: Int { marked.has(pier) == is_stuck(after, pier) }
+
+  claim marked.count(pier => not is_stuck(before, pier))
+    == piers.count(pier => is_stuck(after, pier) and not is_stuck(before, pier))
+}
+
 // Lets time pass, and returns the parties that gave up, each of which costs a star.
 pub fn Week.advance(edit self, elapsed: Size) -> List<Party> {
+  claim if old @stars == 0 {
+    result.is_empty() and identical(self, old self)
+  } else {
+    @harbor == advanced(old @harbor, elapsed)
+      and result == out_of_patience(old @harbor.piers, old @harbor.now + elapsed)
+  }
+
+  claim @losses == old @losses + result.map(party => Loss { day: @day, size: party.size })
+  claim @stars == max(old @stars - result.size, 0)
+  claim @day == old @day and @trips == old @trips
+
   if @stage() == :ruined { return [] }
   lost = @harbor.advance(elapsed)
   for party in lost { @losses.push(Loss { day: @day, size: party.size }) }
