@@ -25,6 +25,8 @@ pub fn is_prime(number: Int) -> Bool {
 
 // The next size up.
 pub fn next_seats(after: Seats) -> Seats {
+  claim result > after and every seats: Seats { not (after < seats < result) }
+
   var candidate = after + 2
   loop {
     if Seats.of(candidate) is some(seats) { return seats }

@@ -28,19 +28,47 @@ pub type Week {
   claim every trip in @trips {
     trip.small + trip.large == trip.size and trip.small <= trip.large
   }
+  claim @harbor.trip_time == trip_time
+  claim @harbor.boats.size == first_fleet.size + 2 * Int(@day)
+  // Each day's parties have all sailed, given up or are still to be served.
+  claim every day: Day {
+    settled = @trips.count(trip => trip.day == day) + @losses.count(loss => loss.day == day)
+    if day == @day {
+      settled + @harbor.parties_left() == day.parties
+    } else {
+      settled == if Int(day) < Int(@day) { day.parties } else { 0 }
+    }
+  }
+
+// Whether the clock is at 0, with every boat in.
+spec fn is_morning(today: Harbor) -> Bool {
+  today.now == 0 and every boat in today.boats { boat.back_at == 0 }
+}
 
 pub fn Week.new(seed: Int) -> Week {
+  claim result.day == :tuesday and result.stars == max_stars and is_morning(result.harbor)
+  claim result.trips.is_empty() and result.losses.is_empty()
+  claim is_permutation(result.harbor.boats.map(boat => boat.seats), first_fleet)
+
   var rng = random.new(seed)
   opened = open_harbor(first_fleet, :tuesday, edit rng)
   Week { day: :tuesday, harbor: opened, rng }
 }
 
 fn open_harbor(fleet_seats: [Seats], day: Day, edit rng: Rng) -> Harbor {
+  claim is_morning(result) and result.trip_time == trip_time
+  claim is_permutation(result.boats.map(boat => boat.seats), fleet_seats)
+  claim result.parties_left() == day.parties
+
   boats = fleet_seats.sorted().map(seats => Boat { seats })
   Harbor(boats, book_parties(boats, day, edit rng), trip_time)
 }
 
 pub fn Week.stage(self) -> Stage {
+  claim (result == :ruined) == (@stars == 0)
+  claim (result == :open) == (@stars > 0 and @harbor.parties_left() > 0)
+  claim if result is :evening | :finished { (result == :finished) == (@day == :sunday) }
+
   if @stars == 0 { return :ruined }
   if not @harbor.is_deserted() { return :open }
   if @day.next() is none { :finished } else { :evening }
@@ -53,6 +81,14 @@ pub fn Week.fleet_seats(self) -> List<Seats> { @harbor.boats.map(boat => boat.se
 
 // The boat that the yard will deliver tonight.
 pub fn Week.next_boat(self) -> Seats {
+  // It's larger than any in the fleet, and no size is skipped.
+  claim every boat in @harbor.boats { boat.seats < result }
+  claim every seats: Seats {
+    if seats < result {
+      any boat in @harbor.boats { seats <= boat.seats }
+    }
+  }
+
   next_seats(@fleet_seats().max() else panic("the fleet is never empty"))
 }
 
@@ -167,7 +203,20 @@ pub fn Week.advance(edit self, elapsed: Size) -> List<Party> {
 
 // Opens the next day with two more boats: the next prime, and a twin for one in the fleet.
 pub fn Week.open_next_day(edit self, twin: Seats) {
+  spec before = old self
+  spec owned = before.harbor.boats.map(boat => boat.seats)
+  spec is_allowed = before.stage() == :evening and owned.has(twin)
+
+  claim if not is_allowed { identical(self, before) }
+  claim if is_allowed { Int(@day) == Int(before.day) + 1 and is_morning(@harbor) }
+  claim if is_allowed {
+    is_permutation(@harbor.boats.map(boat => boat.seats), owned + [twin, before.next_boat()])
+  }
+
+  claim @stars == before.stars and @trips == before.trips and @losses == before.losses
+
   if @stage() != :evening or not @fleet_seats().has(twin) { return }
+  grown_fleet = @fleet_seats() + [twin, @next_boat()]
   @day = @day.next() else panic("the last day has no evening")
-  @harbor = open_harbor(@fleet_seats() + [twin, @next_boat()], @day, edit @rng)
+  @harbor = open_harbor(grown_fleet, @day, edit @rng)
 }
