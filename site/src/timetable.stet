@@ -1,7 +1,7 @@
 // The days of the week, and the parties that each one brings.
 import random { Rng }
 import ./fleet { Boat, Pair, owns_pair }
-import ./harbor { Party }
+import ./harbor { Party, pier_count }
 import ./primes { PartySize }
 
 pub const trip_time = 30_000
@@ -19,19 +19,60 @@ pub table Day | title: Str  | parties: Int | per_coach: Int | gap: Int | patienc
 
 pub fn Day.next(self) -> Day? { Day.all.get(Int(self) + 1) }
 
+// There's a pier for every party on a coach.
+claim every day: Day { 1 <= day.per_coach <= pier_count }
+
+spec fn sends(pair: Pair, berth: Int) -> Bool { berth == pair.left or berth == pair.right }
+
+// Whether each party fills its pair in the plan, and no boat is needed again before it's back.
+spec fn is_timely(plan: [Pair], boats: [Boat], parties: [Party]) -> Bool {
+  plan.size == parties.size and every turn, pair in plan {
+    0 <= pair.left < boats.size
+      and 0 <= pair.right < boats.size
+      and pair.left != pair.right
+      and boats[pair.left].seats + boats[pair.right].seats == parties[turn].size
+      and every earlier in 0..turn {
+        if sends(plan[earlier], pair.left) or sends(plan[earlier], pair.right) {
+          parties[earlier].due_at + trip_time <= parties[turn].due_at
+        }
+      }
+  }
+}
+
 // Books a day's parties by playing the day through: each party is made to fill two boats that would
-// be in when it arrives. So someone who found those same splits would keep nobody waiting.
+// be in when it arrives. So someone who made those same splits, each as its party came, would keep
+// nobody waiting.
 pub fn book_parties(boats: [Boat], day: Day, edit rng: Rng) -> List<Party> {
   require boats.size >= 2
   claim result.size == day.parties
   claim every party in result { owns_pair(boats, party.size) }
+  claim any plan: List<Pair> { is_timely(plan, boats, result) }
+  claim every turn, party in result { party.id == turn and party.patience == day.patience }
+
+  // They're in the order that they're due, and no coach is overfull.
+  claim every turn in 1..result.size { result[turn - 1].due_at <= result[turn].due_at }
+  claim every turn in day.per_coach..result.size {
+    result[turn - day.per_coach].due_at + day.gap <= result[turn].due_at
+  }
 
   var planned: List<Boat> = copy boats
   var parties = List<Party>(), now = 0, on_coach = 0
+  spec var pairs = List<Pair>()
   while parties.size < day.parties {
+    invariant is_timely(pairs, boats, parties)
+    invariant every turn, sent in pairs {
+      parties[turn].due_at + trip_time
+        <= min(planned[sent.left].back_at, planned[sent.right].back_at)
+    }
+
+    invariant every turn, party in parties {
+      party.due_at <= if turn < parties.size - on_coach { now - day.gap } else { now }
+    }
+
     if on_coach < day.per_coach and draw_pair(planned, now, edit rng) is some(pair) {
       size = PartySize(boats[pair.left].seats + boats[pair.right].seats)
       parties.push(Party { id: parties.size, size, due_at: now, patience: day.patience })
+      spec pairs = pairs + [pair]
       planned[pair.left].back_at = now + trip_time
       planned[pair.right].back_at = now + trip_time
       on_coach += 1
@@ -47,6 +88,9 @@ pub fn book_parties(boats: [Boat], day: Day, edit rng: Rng) -> List<Party> {
 // Any two boats that are in.
 fn draw_pair(boats: [Boat], now: Int, edit rng: Rng) -> Pair? {
   claim if result is some(pair) { pair.left != pair.right }
+  claim if result is some(pair) {
+    max(boats[pair.left].back_at, boats[pair.right].back_at) <= now
+  }
 
   var berths = List<Int>()
   for berth, boat in boats {

@@ -30,3 +30,30 @@ test "each day's queue is faster and less patient than the last" (day: Day) {
 
 expect Day.saturday.next() == :sunday
 expect Day.sunday.next() is none
+
+// Searches for a cut for each party, by which they'd all sail the moment that they're due. It only
+// sees what a player does, and not the pairs that they were booked from.
+pub fn timely_cuts(boats: [Boat], parties: [Party]) -> List<Int>? {
+  party = parties.first() else return []
+  var tried = Set<Int>()
+  for b, large in boats {
+    for a, small in boats[..b] {
+      if small.seats + large.seats != party.size or tried.has(small.seats) { continue }
+      if max(small.back_at, large.back_at) > party.due_at { continue }
+      tried.add(small.seats)
+      var after: List<Boat> = copy boats
+      for berth in [a, b] { after[berth].back_at = party.due_at + 30_000 }
+      if timely_cuts(after, parties[1..]) is some(rest) { return [Int(small.seats)] + rest }
+    }
+  }
+
+  none
+}
+
+test "the search keeps a boat for a later coach, and finds nothing if that can't be done" {
+  boats = [Seats(3), 5, 11, 13, 17].map(seats => Boat { seats })
+  first = Party { id: 0, size: 16, due_at: 0, patience: 1 }
+  expect timely_cuts(boats, [first, Party { ..first, size: 22, due_at: 30_000 }]) == [5, 5]
+  expect timely_cuts(boats, [first, Party { ..first, size: 22, due_at: 29_999 }]) == [3, 5]
+  expect timely_cuts(boats, [first, Party { ..first, size: 8, due_at: 29_999 }]) is none
+}

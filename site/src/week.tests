@@ -1,3 +1,5 @@
+import ./timetable { timely_cuts }
+
 // On Tuesday this seed brings parties of 24, 18 and 20, and then of 24, 30 and 16.
 const known_seed = 2096
 
@@ -17,6 +19,10 @@ fn take_turn(edit week: Week) {
 
 fn play_day(edit week: Week) {
   while week.stage() == :open { take_turn(edit week) }
+}
+
+pub fn still_to_serve(week: Week) -> List<Party> {
+  week.harbor.piers.filter_map(pier => pier?.party) + week.harbor.road
 }
 
 test "the logbook has each trip, and blames it only for the parties that it stranded itself" {
@@ -66,8 +72,7 @@ test "only a day on which nobody gives up wins back a star" {
 test "by the end of each day, every party that was booked has sailed or given up" (seed: u16) {
   var week = Week(seed)
   for day in Day.all {
-    waiting = week.harbor.piers.filter_map(pier => pier?.party)
-    booked = (waiting + week.harbor.road).map(party => party.size)
+    booked = still_to_serve(week).map(party => party.size)
     play_day(edit week)
     if week.stage() == :ruined { return }
     sailed = week.trips_today().map(trip => trip.size)
@@ -77,4 +82,43 @@ test "by the end of each day, every party that was booked has sailed or given up
   }
 
   expect week.stage() == :finished and week.harbor.boats.size == 17
+}
+
+pub data Move { size: Int, split: Split }
+
+// Plays a day by sending each party off the moment that it's due, and returns the moves.
+pub fn play_day_on_time(edit week: Week) -> List<Move> {
+  parties = still_to_serve(week)
+  cuts = timely_cuts(week.harbor.boats, parties) else panic("no splits serve everybody on time")
+  var moves = List<Move>()
+  for turn, party in parties {
+    expect week.advance(party.due_at - week.harbor.now) == []
+    pier = week.harbor.piers.find_where(place => place?.party == party)
+      else panic("a party that's due has no pier")
+    split = Split { pier, cut: cuts[turn] }
+    expect week.launch(split)?.stranded == 0
+    moves.push(Move { size: party.size, split })
+  }
+
+  moves
+}
+
+test "the right splits keep nobody waiting, even when coaches come faster than boats return" (
+  seed: u32,
+  twins: [u8; 6],
+) {
+  var week = Week(seed)
+  for day in Day.all {
+    _ = play_day_on_time(edit week)
+
+    // From Friday on, the last two coaches' boats are out together. With only 13 boats, Friday's
+    // coaches bring 4, 2, 4 and 2 parties, and with 15, Saturday's bring 4, 3, 4, 3 and 2.
+    expect week.harbor.now == [48_000, 44_000, 72_000, 72_000, 76_000, 64_000][Int(day)]
+    out = week.harbor.boats.count(boat => boat.back_at > week.harbor.now)
+    expect out == [6, 8, 8, 12, 10, 16][Int(day)]
+    owned = week.fleet_seats()
+    week.open_next_day(owned[twins[Int(day)] % owned.size])
+  }
+
+  expect week.stage() == :finished and week.trips.size == 74 and week.stars == 5
 }
