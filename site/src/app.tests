@@ -1,16 +1,11 @@
 // Tests of the page as a whole.
 import test_tabs { BrowserTab, css, open_tab, wait }
-import ./player { boats_in, key_in, lose_first_tuesday, number, party, waiting }
+import ./player {
+  boats_in, key_in, lose_first_tuesday, number, open_quick_tab, party, pier_sizes,
+  play_days_on_time, play_moves, stars, waiting,
+}
 
 with test_tabs
-
-// The sizes on the piers, where 0 stands for an empty one.
-fn pier_sizes(tab: BrowserTab) -> List<Int> {
-  List.filled_by(4, pier => {
-    if tab.count(party(pier)) == 0 { return 0 }
-    number(tab.attribute(party(pier), "aria-valuemax") else "")
-  })
-}
 
 // The longest run of (pier, cut) moves that these boats allow, from this pier on.
 fn best_moves(sizes: [Int], free: [Int], pier: Int) -> List<(Int, Int)> {
@@ -59,15 +54,6 @@ fn play_days(tab: BrowserTab, twins: [Int]) -> List<(Int, Int)> {
   sailed
 }
 
-fn open_quick_tab() -> BrowserTab {
-  tab = open_tab("/")
-  tab.set_frame_rate(4)
-
-  // Sound would move the test to Chromium, which is five times slower.
-  tab.click("Mute")
-  tab
-}
-
 test "a careful player finishes the week, and the plot has just the splits that they made" {
   set_time_limit(5m)
   tab = open_quick_tab()
@@ -84,6 +70,15 @@ test "a careful player finishes the week, and the plot has just the splits that 
     expect tab.count(dot) == 1
     expect tab.attribute(dot, "r") == "{4.0 + 3.5 * F64(uses).sqrt()}"
   }
+}
+
+test "with the right splits, every party of the week sails as soon as it shows" {
+  set_time_limit(5m)
+  tab = open_quick_tab()
+  play_moves(tab, play_days_on_time(tab, [7, 13, 5, 19, 37]))
+  expect tab.is_visible("You saw the week out") and stars(tab) == "5 of 5 stars"
+  expect tab.texts(css(".summary"))
+    == ["You carried 2,190 people in 74 parties, and 0 parties gave up."]
 }
 
 test "the rest of a double click doesn't fall on the party that takes the pier" {

@@ -1,5 +1,16 @@
 // What page tests do with the game, and what they read from it.
-import test_tabs { BrowserTab, css, wait }
+import test_tabs { BrowserTab, becomes_true, css, open_tab, wait }
+import ./primes { Seats }
+import ./week { Move, Week, known_seed, play_day_on_time }
+
+pub fn open_quick_tab() -> BrowserTab {
+  tab = open_tab("/")
+  tab.set_frame_rate(4)
+
+  // Sound would move the test to Chromium, which is five times slower.
+  tab.click("Mute")
+  tab
+}
 
 pub fn party(pier: Int) -> Text { css("#party-{pier}") }
 pub fn waiting(tab: BrowserTab) -> List<Text> { tab.texts(css(".queue .size")) }
@@ -33,6 +44,14 @@ pub fn number(text: Str) -> Int { text.to_int() else panic("that isn't a number"
 pub fn stars(tab: BrowserTab) -> Text { tab.name_of(css("header .stars")) }
 pub fn boats_in(tab: BrowserTab) -> List<Text> { tab.texts(css(".boat.moored text")) }
 
+// The sizes on the piers, where 0 stands for an empty one.
+pub fn pier_sizes(tab: BrowserTab) -> List<Int> {
+  List.filled_by(4, pier => {
+    if tab.count(party(pier)) == 0 { return 0 }
+    number(tab.attribute(party(pier), "aria-valuemax") else "")
+  })
+}
+
 // Sends out 5 + 19, 7 + 11 and 3 + 17, and then 5 + 19, 13 + 17 and, once they're back, 5 + 11.
 pub fn play_first_tuesday(tab: BrowserTab) {
   tab.set_frame_rate(4)
@@ -49,4 +68,34 @@ pub fn lose_first_tuesday(tab: BrowserTab) {
   tab.set_frame_rate(4)
   key_in(tab, 0, 11)
   wait(2m)
+}
+
+pub fn wait_for_party(tab: BrowserTab, move: Move) {
+  expect becomes_true(1m, () => tab.count(party(move.split.pier)) == 1)
+  expect tab.name_of(party(move.split.pier)) == "Party of {move.size}"
+}
+
+// Makes each move as soon as its party shows, and then sees the day's last boats off.
+pub fn play_moves(tab: BrowserTab, moves: [Move]) {
+  for move in moves {
+    wait_for_party(tab, move)
+    key_in(tab, move.split.pier, move.split.cut)
+    expect tab.count(party(move.split.pier)) == 0
+  }
+
+  wait(2s)
+}
+
+// Plays a day of the first week for each twin, keeping nobody waiting. It returns the moves that
+// would do the same for the day that has then opened.
+pub fn play_days_on_time(tab: BrowserTab, twins: [Seats]) -> List<Move> {
+  var rehearsal = Week(known_seed)
+  for twin in twins {
+    play_moves(tab, play_day_on_time(edit rehearsal))
+    rehearsal.open_next_day(twin)
+    tab.click("Twin the {twin}")
+    tab.click(css(".boatyard .primary"))
+  }
+
+  play_day_on_time(edit rehearsal)
 }

@@ -1,7 +1,7 @@
 import ./timetable { timely_cuts }
 
 // On Tuesday this seed brings parties of 24, 18 and 20, and then of 24, 30 and 16.
-const known_seed = 2096
+pub const known_seed = 2096
 
 // Makes whichever split strands the fewest parties, or waits a second if there's none.
 fn take_turn(edit week: Week) {
