@@ -1,7 +1,16 @@
-import test_tabs { css, open_tab }
-import ./player { advice_line, point, slice }
+import test_tabs { BrowserTab, css, open_tab, wait }
+import ./player {
+  advice_line, boats_in, key_in, key_to, number, open_quick_tab, pier_sizes, play_days_on_time,
+  point, slice, wait_for_party, waiting,
+}
+import ./warning { without }
 
 with test_tabs
+
+fn marked(tab: BrowserTab) -> List<Int> {
+  if tab.count(css(".warned")) == 0 { return [] }
+  [0, 1, 2, 3].filter(pier => tab.count(css(".warned #party-{pier}")) == 1)
+}
 
 test "the warning follows the cut, and marks just the parties that it would strand" {
   tab = open_tab("/")
@@ -32,4 +41,113 @@ test "ignoring the warning really does strand the party" {
   expect advice_line(tab) == "18 = 5 + 13 can't sail. The 13 is back in 30 s."
   point(tab, 2, 3)
   expect tab.texts(css(".tag")) == ["Still no pair", "1 way"]
+}
+
+// The 20 needs 3 + 17 or 7 + 13, and the 14 needs 3 + 11 or both 7s.
+fn open_wednesday_with_two_sevens() -> BrowserTab {
+  tab = open_quick_tab()
+  _ = play_days_on_time(tab, [7])
+  expect waiting(tab) == ["24", "24", "20", "14"]
+  tab
+}
+
+test "one cut marks several parties, among them one on the fourth pier that needs both twins" {
+  tab = open_wednesday_with_two_sevens()
+  key_in(tab, 0, 11)
+  key_to(tab, 1, 7)
+  expect marked(tab) == [2, 3] and tab.texts(css(".tag")) == ["2 ways", "Stranded", "Stranded"]
+  expect advice_line(tab) == "24 = 7 + 17 would leave the 20 and the 14 without a pair."
+  tab.press("left")
+  expect marked(tab) == [] and tab.texts(css(".tag")) == ["2 ways", "1 way", "1 way"]
+}
+
+test "a party isn't marked if the twin of the boat that it needs stays in" {
+  tab = open_wednesday_with_two_sevens()
+  key_to(tab, 0, 7)
+  expect marked(tab) == []
+  expect advice_line(tab) == "24 = 7 + 17 fills two boats, and strands nobody who's waiting."
+  tab.press("enter")
+  key_to(tab, 1, 11)
+  expect marked(tab) == [2, 3]
+}
+
+test "under a cut that's held still, a mark goes when the party's boats return" {
+  tab = open_quick_tab()
+  key_in(tab, 0, 11)
+  point(tab, 2, 3)
+  wait(29s)
+  expect marked(tab) == [1] and tab.texts(css(".tag")) == ["Still no pair", "1 way"]
+  wait(2s)
+  expect marked(tab) == [] and tab.texts(css(".tag")) == ["2 ways", "2 ways"]
+  expect advice_line(tab) == "20 = 3 + 17 fills two boats, and strands nobody who's waiting."
+}
+
+test "a cut that's held still begins to warn when its own boat returns" {
+  tab = open_quick_tab()
+  key_in(tab, 0, 11)
+  point(tab, 2, 7)
+  wait(29s)
+  expect marked(tab) == [] and tab.texts(css(".tag")) == ["No pair in", "1 way"]
+  wait(2s)
+  expect marked(tab) == [1] and tab.texts(css(".tag")) == ["Stranded", "2 ways"]
+  expect advice_line(tab) == "20 = 7 + 13 would leave the 18 without a pair."
+}
+
+test "a cut that's held still marks parties as they arrive, until its own party gives up" {
+  set_time_limit(5m)
+  tab = open_quick_tab()
+  _ = play_days_on_time(tab, [7, 13, 5])
+  expect waiting(tab) == ["14", "36", "26", "36"]
+
+  // This leaves 5, 5, 7, 7, 23, 29 and 31, which have no pair for a 26, and only 5 + 29 for a 34.
+  for pier, people in [3, 17, 13] { key_in(tab, pier, people) }
+  point(tab, 3, 7)
+  wait(23s)
+  expect waiting(tab) == ["36"] and marked(tab) == []
+  wait(2s)
+  expect waiting(tab) == ["26", "34", "36"] and marked(tab) == [0, 1]
+  expect tab.texts(css(".tag")) == ["Still no pair", "Stranded", "2 ways"]
+  expect advice_line(tab) == "36 = 7 + 29 would leave the 26 and the 34 without a pair."
+  wait(2s)
+  expect marked(tab) == [] and tab.texts(css(".tag")) == ["No pair in", "1 way"]
+}
+
+// Moves the cut along each waiting party, and compares the marks with those that a plain model
+// works out from the boats and parties that show. It returns the piers that each cut marked.
+fn check_every_cut(tab: BrowserTab) -> List<List<Int>> {
+  sizes = pier_sizes(tab)
+  free = boats_in(tab).map(text => number(text))
+  var seen = List<List<Int>>()
+  for pier, size in sizes {
+    for people in 1..size by 2 {
+      if people == 1 { key_to(tab, pier, 1) } else { tab.press("right") }
+      rest = without(free, people, size - people)
+      expected = [0, 1, 2, 3].filter(other => {
+        left = rest else return false
+        other != pier
+          and sizes[other] > 0
+          and left.all(seats => without(left, seats, sizes[other] - seats) is none)
+      })
+
+      expect marked(tab) == expected
+      seen.push(expected)
+    }
+  }
+
+  seen
+}
+
+test "as each of Sunday's coaches comes, every cut marks what a plain model does" {
+  set_time_limit(5m)
+  tab = open_quick_tab()
+  var seen = List<List<Int>>()
+  for move in play_days_on_time(tab, [5, 13, 19, 29, 37]) {
+    wait_for_party(tab, move)
+    if waiting(tab).size == 4 { seen += check_every_cut(tab) }
+    key_in(tab, move.split.pier, move.split.cut)
+  }
+
+  // The day has to be tight enough to try the warning.
+  expect [0, 1, 2, 3].all(pier => seen.any(piers => piers.has(pier)))
+  expect seen.any(piers => piers.size > 1)
 }

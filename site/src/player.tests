@@ -29,14 +29,17 @@ pub fn slice(tab: BrowserTab, pier: Int, people: Int) {
   tab.pointer_up()
 }
 
-// Slices with the keys, which needs no layout and so is quicker.
-pub fn key_in(tab: BrowserTab, pier: Int, people: Int) {
+// Aims with the keys, which needs no layout and so is quicker.
+pub fn key_to(tab: BrowserTab, pier: Int, people: Int) {
   tab.focus(party(pier))
   start = number(tab.attribute(party(pier), "aria-valuenow") else "")
   for _ in 0..(people - start).abs() / 2 {
     tab.press(if people < start { "left" } else { "right" })
   }
+}
 
+pub fn key_in(tab: BrowserTab, pier: Int, people: Int) {
+  key_to(tab, pier, people)
   tab.press("enter")
 }
 

@@ -28,7 +28,7 @@ test "a party that already has no pair is marked too, unless the split can't sai
 type Choice = Int where 0 <= it < 8
 
 // The model crosses the two sizes off a list, and tries what's left.
-fn without(seats: [Int], first: Int, second: Int) -> List<Int>? {
+pub fn without(seats: [Int], first: Int, second: Int) -> List<Int>? {
   var left: List<Int> = seats
   _ = left.remove(try left.find(first))
   _ = left.remove(try left.find(second))
