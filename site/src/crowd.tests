@@ -1,5 +1,10 @@
-import test_tabs { css, open_blank_tab, open_tab, wait }
-import ./player { advice_line, gap_after, party, point, slice, waiting }
+import test_tabs { BrowserTab, css, open_blank_tab, open_tab, wait }
+import ./cut { shortest_line }
+import ./player {
+  advice_line, boats_in, gap_after, number, party, play_days_on_time, point, slice, wait_for_party,
+  waiting,
+}
+import ./warning { without }
 
 with test_tabs
 
@@ -69,4 +74,44 @@ test "a party that's sliced is seen to board, in its two halves" {
   expect tab.count(css(".boarding .left")) == 7 and tab.count(css(".boarding .right")) == 11
   wait(600ms)
   expect tab.count(css(".boarding")) == 0
+}
+
+// Puts a finger this many pixels to the right of a cut.
+fn touch(tab: BrowserTab, size: Int, split: Split, error: F64) {
+  line = tab.bounding_box(party(split.pier))
+  expect line.width >= F64(min(26 * size, shortest_line))
+  tab.finger_down(party(split.pier), line.width * F64(split.cut) / F64(size) + error, 30.0)
+}
+
+test "on a narrow phone, a finger can reach every cut that can sail in each of Sunday's parties" {
+  set_time_limit(10m)
+  tab = open_blank_tab()
+  tab.add_touch_screen()
+  tab.resize(320, 680)
+  tab.visit("/")
+  tab.set_frame_rate(4)
+  tab.click("Mute")
+
+  // Twins of the largest boats bring the largest parties.
+  moves = play_days_on_time(tab, [19, 23, 29, 31, 37])
+  expect moves.map(move => move.size).sorted()[17..] == [64, 68, 70]
+  for move in moves {
+    wait_for_party(tab, move)
+    free = boats_in(tab).map(text => number(text))
+    for people in Set.of(free) {
+      if without(free, people, move.size - people) is none { continue }
+      for error in [-2.0, 2.0] {
+        touch(tab, move.size, Split { ..move.split, cut: people }, error)
+        expect tab.texts(css(".count.ready")) == ["{people}", "{move.size - people}"]
+        tab.cancel_touch()
+      }
+    }
+
+    touch(tab, move.size, move.split, 0.0)
+    tab.finger_up()
+    expect tab.count(party(move.split.pier)) == 0
+  }
+
+  wait(2s)
+  expect tab.is_visible("You saw the week out")
 }

@@ -1,4 +1,5 @@
 import ./harbor { Split, harbor_of, three_waiting }
+import ./primes { Seats }
 
 test "the pointer picks the nearest odd cut, and never goes past the ends" {
   expect nearest(24, each(4.1, 5.0, 5.9) / 24.0) == 5
@@ -14,6 +15,23 @@ test "in a cramped line, the pointer is drawn to the nearest cut that can sail" 
   expect under_pointer(harbor, 24, 26.0, 96.0) == 7
   expect under_pointer(harbor, 24, 84.0, 96.0) == 19
   expect under_pointer(harbor, 24, 78.0, 624.0) == 3
+}
+
+// A line is at least this long on a phone that's 320 pixels wide, as crowd.tests checks.
+pub const shortest_line = 228
+
+// No week has a larger party than 37 + 41, or more cuts that can sail than this fleet allows.
+test "on a phone, every cut that can sail has 8 pixels in a row to itself, in a party of any size" {
+  every_size: List<Seats> = [3, 5, 7, 11, 13, 17, 19, 23, 29, 31, 37, 41]
+  harbor = harbor_of(every_size + every_size, [])
+  size = PartySize(2 * each(3..40))
+  width = min(26 * size, shortest_line + each(0, 40, 70))
+  picked = List.filled_by(width, x => under_pointer(harbor, size, F64(x), F64(width)))
+  expect picked == picked.sorted()
+  for seats in every_size {
+    if not every_size.any(other => seats + other == size) { continue }
+    expect picked.count(cut => cut == seats) >= 8 and picked[seats * width / size] == seats
+  }
 }
 
 fn problems(harbor: Harbor, size: PartySize, cut: Int) -> List<Text> {
