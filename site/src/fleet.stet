@@ -60,6 +60,17 @@ pub fn has_pair(boats: [Boat], now: Int, size: PartySize) -> Bool {
 
 // The ways that a party could leave now, each named by its smaller boat.
 pub fn ways(boats: [Boat], now: Int, size: PartySize) -> List<Seats> {
+  claim every seats: Seats {
+    result.has(seats)
+      == (2 * seats <= size and any a in 0..boats.size {
+        any b in 0..boats.size {
+          can_carry(boats, now, a, b, size) and boats[a].seats == seats
+        }
+      })
+  }
+
+  claim every later, seats in result { not result[..later].has(seats) }
+
   var found = List<Seats>()
   for boat in boats {
     if 2 * boat.seats > size or found.has(boat.seats) { continue }

@@ -40,6 +40,8 @@ pub fn Harbor.new(take boats: List<Boat>, take road: List<Party>, trip_time: Int
 }
 
 pub fn Harbor.party_on(self, pier: Int) -> Party? {
+  claim result == if 0 <= pier < pier_count { @piers[pier]?.party } else { none }
+
   waiting = try try @piers.get(pier)
   waiting.party
 }
@@ -201,7 +203,11 @@ fn Harbor.fill_piers(edit self) {
   }
 }
 
-pub fn Harbor.is_deserted(self) -> Bool { @road.is_empty() and @piers.all(pier => pier is none) }
+pub fn Harbor.is_deserted(self) -> Bool {
+  claim result == (@parties_left() == 0)
+
+  @road.is_empty() and @piers.all(pier => pier is none)
+}
 
 // This rounds up, so that a countdown only reaches 0 when its time has come.
 pub fn Harbor.seconds_until(self, time: Int) -> Int { (time - @now).ceil_div(1000) }

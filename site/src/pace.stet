@@ -13,6 +13,18 @@ pub table Pace | speed: Size {
 
 // A day's clock starts with its first launch, and hurries whenever there's nothing to do.
 pub fn of(today: Harbor, is_untimed: Bool) -> Pace {
+  spec is_playable = any pier in 0..today.piers.size {
+    today.party_on(pier) is some(party) and has_pair(today.boats, today.now, party.size)
+  }
+
+  // It never races through the patience of a party that could sail.
+  claim if is_playable { result != :hurried }
+
+  // Once a boat has sailed, it never stops for good with parties left and no move to make.
+  claim if result == :still and today.boats.any(boat => boat.back_at > 0) {
+    today.is_deserted() or (is_untimed and is_playable)
+  }
+
   last_return = today.boats.map(boat => boat.back_at).max() else 0
   if last_return == 0 { return :still }
   if today.now < last_return - today.trip_time + casting_off { return :normal }

@@ -49,6 +49,8 @@ pub fn book_parties(boats: [Boat], day: Day, edit rng: Rng) -> List<Party> {
   claim any plan: List<Pair> { is_timely(plan, boats, result) }
   claim every turn, party in result { party.id == turn and party.patience == day.patience }
 
+  claim if boats.all(boat => boat.back_at == 0) { result[0].due_at == 0 }
+
   // They're in the order that they're due, and no coach is overfull.
   claim every turn in 1..result.size { result[turn - 1].due_at <= result[turn].due_at }
   claim every turn in day.per_coach..result.size {
@@ -59,6 +61,14 @@ pub fn book_parties(boats: [Boat], day: Day, edit rng: Rng) -> List<Party> {
   var parties = List<Party>(), now = 0, on_coach = 0
   spec var pairs = List<Pair>()
   while parties.size < day.parties {
+    invariant if boats.all(boat => boat.back_at == 0) {
+      if parties.is_empty() {
+        now == 0 and on_coach == 0 and planned == boats
+      } else {
+        parties[0].due_at == 0
+      }
+    }
+
     invariant is_timely(pairs, boats, parties)
     invariant every turn, sent in pairs {
       parties[turn].due_at + trip_time
@@ -88,16 +98,23 @@ pub fn book_parties(boats: [Boat], day: Day, edit rng: Rng) -> List<Party> {
 // Any two boats that are in.
 fn draw_pair(boats: [Boat], now: Int, edit rng: Rng) -> Pair? {
   claim if result is some(pair) { pair.left != pair.right }
+  claim if boats.size >= 2 and boats.all(boat => boat.back_at <= now) { result is not none }
   claim if result is some(pair) {
     max(boats[pair.left].back_at, boats[pair.right].back_at) <= now
   }
 
   var berths = List<Int>()
   for berth, boat in boats {
+    invariant every earlier in 0..berth { berths.has(earlier) or boats[earlier].back_at > now }
+
     if boat.is_in(now) { berths.push(berth) }
   }
 
   left = try rng.choice(berths)
+  prove if boats.size >= 2 and boats.all(boat => boat.back_at <= now) {
+    berths.has(0) and berths.has(1)
+  }
+
   right = try rng.choice(berths.filter(berth => berth != left))
   Pair { left, right }
 }

@@ -40,9 +40,9 @@ pub type Week {
     }
   }
 
-// Whether the clock is at 0, with every boat in.
+// Whether the clock is at 0, with every boat in, and a party waiting for the slice that starts it.
 spec fn is_morning(today: Harbor) -> Bool {
-  today.now == 0 and every boat in today.boats { boat.back_at == 0 }
+  today.now == 0 and today.piers[0] is not none and every boat in today.boats { boat.back_at == 0 }
 }
 
 pub fn Week.new(seed: Int) -> Week {
