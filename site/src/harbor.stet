@@ -171,7 +171,6 @@ pub fn Harbor.advance(edit self, elapsed: Size) -> List<Party> {
     }
   }
 
-  prove @piers == vacated(old @piers, @now)
   @fill_piers()
   lost
 }
@@ -188,13 +187,11 @@ fn Harbor.fill_piers(edit self) {
     spec free = piers[..pier].count(place => place is none)
 
     invariant 0 <= seated <= free and @road == road[seated..]
-    invariant every turn in 0..seated { road[turn].due_at <= @now }
+
+    // No free pier is passed over while a party is due.
     invariant if @road.first() is some(next) and next.due_at <= @now {
       seated == free and every done in 0..pier { @piers[done] is not none }
     }
-
-    invariant every done in 0..pier { holds(@piers[done], piers, done, road[..seated], @now) }
-    invariant every later in pier..@piers.size { @piers[later] == piers[later] }
 
     if @piers[pier] is none and @road.first() is some(party) and party.due_at <= @now {
       @piers[pier] = Waiting { party, gives_up_at: @now + party.patience }

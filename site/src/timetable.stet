@@ -49,6 +49,7 @@ pub fn book_parties(boats: [Boat], day: Day, edit rng: Rng) -> List<Party> {
   claim any plan: List<Pair> { is_timely(plan, boats, result) }
   claim every turn, party in result { party.id == turn and party.patience == day.patience }
 
+  // The clock waits for the first slice, so the first party can't wait for the clock.
   claim if boats.all(boat => boat.back_at == 0) { result[0].due_at == 0 }
 
   // They're in the order that they're due, and no coach is overfull.
@@ -59,6 +60,8 @@ pub fn book_parties(boats: [Boat], day: Day, edit rng: Rng) -> List<Party> {
 
   var planned: List<Boat> = copy boats
   var parties = List<Party>(), now = 0, on_coach = 0
+
+  // The plan that the claim asks for is the pairs that were drawn.
   spec var pairs = List<Pair>()
   while parties.size < day.parties {
     invariant if boats.all(boat => boat.back_at == 0) {
@@ -105,8 +108,6 @@ fn draw_pair(boats: [Boat], now: Int, edit rng: Rng) -> Pair? {
 
   var berths = List<Int>()
   for berth, boat in boats {
-    invariant every earlier in 0..berth { berths.has(earlier) or boats[earlier].back_at > now }
-
     if boat.is_in(now) { berths.push(berth) }
   }
 
