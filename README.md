@@ -34,28 +34,61 @@ marks every other waiting party that would have no pair afterward. The tag tells
 
 1. **A party leaves only in two available boats whose prime capacities add up to it exactly.**
    It's proved that a launch takes two different boats that are in and that the party fills, sends
-   just those away for a whole trip, and removes just that party. A cut is refused only if no two
-   boats fit it, and then nothing changes. Passing time removes no waiting party that still has
-   patience (`harbor.stet`). A boat's type only admits a prime, by a test that's proved to match the
-   definition (`primes.stet`).
+   just those away for a whole trip, removes just that party, and leaves the others' patience alone
+   (`harbor.stet`). The week's launch, which the page calls, does just that, and logs that party and
+   those boats. It refuses a cut only if no two boats fit it or the last star has gone, and then
+   nothing changes (`week.stet`). A boat's type only admits a prime, by a test that's proved to
+   match the definition (`primes.stet`).
 2. **Every generated party can be served by some pair in the owned fleet.** That's proved of the
    generator, for any fleet and seed (`timetable.stet`), and of every party on the road or on a pier
-   (`harbor.stet`). The pair may be out on the lake when it's needed, which is the game.
+   (`harbor.stet`). The pair may be out on the lake when it's needed, which is the game. But it's
+   proved that each generated day has splits that never need a boat before it's back, if each party
+   sails the moment that it's due. Playing those through a week is only tested.
 3. **The warning marks precisely those waiting parties that a proposed split would leave without a
-   pair.** It's proved that the warning's list has another waiting party just when every pair that
-   could take it includes one of the split's boats, and is empty for a cut that can't sail
-   (`warning.stet`). Drawing that list on the right piers is only tested.
+   pair.** It's proved that the warning's list has another waiting party, once, just when every pair
+   that could take it includes one of the split's boats, and is empty for a cut that can't sail
+   (`warning.stet`). Once the split has sailed, those are just the parties with no pair
+   (`week.stet`). Drawing that list on the right piers, and keeping it up to date, is only tested.
 
-It's also proved that each trip in the week's record adds up, and that the stars stay from 0 to 5.
-The proofs don't say that a call ends, or that it never panics.
+These are proved too:
 
-The rest is only tested: turning a gesture into a cut, the clock, arrivals, when stars are lost and
-won, the fleet's growth, the reasons given for a refusal, the totals, the plot and what's saved. One
-page test plays a whole week from what the page shows. No test listens to the sound.
+- **Waiting.** As time passes, just the parties whose patience is over give up. Parties that are due
+  take the free piers in order, with all their patience, and none comes early or goes missing
+  (`harbor.stet`).
+- **Stars.** They stay from 0 to 5. Each party that gives up is logged and costs one, and the launch
+  that ends a day without a loss wins one back. Other launches and new days leave them alone
+  (`week.stet`).
+- **The record.** Each day's trips, losses and parties still to serve add up to the number that it
+  brings. A trip is blamed for just the parties whose last pair it took (`week.stet`).
+- **A new day** opens just when it's evening and the twin is a size in the fleet. The fleet gains
+  that twin and the next prime, every boat is in, and a party is waiting (`week.stet`).
+- **A party's ways** are the splits that it could sail by now, each listed once (`fleet.stet`).
+- **The clock's pace** is never hurried while somebody can sail. After a day's first slice, it's
+  only still if nobody is left, or if the game is untimed and somebody can sail (`pace.stet`).
+
+The proofs stop at those files, and don't say that the page calls them rightly or shows their
+answers. Nor do they say that a call ends, or that it never panics. Where the compiler can't show
+that a size is even, an index is in range or a sum fits, that's checked as the page runs.
+
+## What's only tested
+
+- **The warning on the page** is read on all four piers, with several parties marked, with twins,
+  and under a cut that's held still while boats return or parties arrive. As each coach of one
+  Sunday comes, every cut's marks are compared with a plain model's.
+- **Turning a gesture into a cut.** On a phone that's 320 pixels wide, each cut that can sail has at
+  least 8 pixels to itself, in every size of party up to the largest, 78. One page test puts a
+  finger on each such cut through a Sunday whose parties reach 70.
+- **Whole weeks.** A search finds splits that keep nobody waiting, and plays them for generated
+  seeds and twins, and once on the page. Another page test plays a week from what the page shows.
+- **The rest:** running the clock, the reasons given for a refusal, the totals, the plot and what's
+  saved.
+
+No test listens to the sound, or sees a color: they read a marked party's class and its tag.
 
 ## The code
 
-It's all in site/src, with each file's tests and styles beside it.
+It's all in site/src, with each file's tests and styles beside it. In proofs/, `stet prove` keeps
+the proofs that took it a long search.
 
 | Part | Files |
 |-|-|
