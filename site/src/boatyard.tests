@@ -1,5 +1,5 @@
 import test_tabs { css, open_tab, wait }
-import ./player { boats_in, key_in, play_first_tuesday }
+import ./player { boats_in, key_in, play_first_tuesday, waiting }
 
 with test_tabs
 
@@ -50,4 +50,28 @@ test "a second evening counts only its own day" {
   expect tab.texts(css(".summary")) == ["4 parties sailed, with 80 people. 4 parties gave up."]
   expect tab.texts(css(".choice small"))[..2] == ["1 trip", "2 trips"]
   expect tab.is_disabled("Open on Thursday")
+}
+
+test "the rest of a double click on Open doesn't slice the party that was behind the button" {
+  set_time_limit(2m)
+  tab = open_tab("/")
+  tab.resize(1280, 800)
+  play_first_tuesday(tab)
+  tab.click("Twin the 5")
+
+  // This point is over the third pier's 20, where it would part into 13 and 7.
+  tab.point_at("Open on Wednesday", 127.0, 20.0)
+  for _ in 0..2 {
+    tab.pointer_down()
+    tab.pointer_up()
+    wait(150ms)
+  }
+
+  expect waiting(tab) == ["24", "24", "20", "12"]
+
+  // A click that's meant does slice it there.
+  wait(500ms)
+  tab.pointer_down()
+  tab.pointer_up()
+  expect waiting(tab) == ["24", "24", "12"]
 }
