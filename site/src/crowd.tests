@@ -1,8 +1,8 @@
-import test_tabs { BrowserTab, css, open_blank_tab, open_tab, wait }
+import test_tabs { BrowserTab, becomes_true, css, open_blank_tab, open_tab, wait }
 import ./cut { shortest_line }
 import ./player {
-  advice_line, boats_in, gap_after, number, party, play_days_on_time, point, slice, wait_for_party,
-  waiting,
+  advice_line, boats_in, gap_after, key_in, key_to, number, party, play_days_on_time, point, slice,
+  wait_for_party, waiting,
 }
 import ./warning { without }
 
@@ -74,6 +74,90 @@ test "a party that's sliced is seen to board, in its two halves" {
   expect tab.count(css(".boarding .left")) == 7 and tab.count(css(".boarding .right")) == 11
   wait(600ms)
   expect tab.count(css(".boarding")) == 0
+}
+
+type Hand = mouse | finger
+
+// The ways that a party can turn up where the player was about to press something else.
+type Change =
+  | day_opens
+  | pause_ends
+  | pause_is_dismissed
+  | week_restarts
+  | party_sails
+  | party_gives_up
+
+// Makes the change, and returns the piers that it put a party on or uncovered.
+fn make(tab: BrowserTab, change: Change) -> List<Int> {
+  match change {
+    :day_opens => _ = play_days_on_time(tab, [7])
+    :pause_ends => {
+      tab.press("p")
+      tab.click("Back to the lake")
+    }
+    :pause_is_dismissed => {
+      tab.press("p")
+      tab.press("escape")
+    }
+    :week_restarts => {
+      tab.press("p")
+      tab.click("Start a new week")
+      tab.click("Abandon it")
+    }
+    :party_sails | :party_gives_up => {
+      // Friday's second coach comes two seconds before the first one's parties give up.
+      _ = play_days_on_time(tab, [7, 13, 5])
+      key_in(tab, 0, 3)
+      wait(24.6s)
+      expect waiting(tab) == ["26", "36", "26", "36"]
+      if change == :party_sails { key_in(tab, 1, 7) }
+      expect becomes_true(2s, () => waiting(tab)[1] == "34")
+      return [1]
+    }
+  }
+
+  [0, 1, 2, 3].filter(pier => tab.count(party(pier)) == 1)
+}
+
+// Presses and lets go on a party, and returns whether it then sailed or was refused.
+fn is_taken_as_slice(tab: BrowserTab, pier: Int, hand: Hand) -> Bool {
+  before = waiting(tab)
+  match hand {
+    :mouse => tab.click(party(pier))
+    :finger => tab.tap(party(pier))
+  }
+
+  waiting(tab) != before or tab.count(css(".refused#party-{pier}")) == 1
+}
+
+test "however a party turns up, a press doesn't slice it until there's been time to see it" {
+  set_time_limit(5m)
+  change = each(Change.all)
+  tab = open_blank_tab()
+  tab.add_touch_screen()
+  tab.visit("/")
+  tab.set_frame_rate(10)
+  tab.click("Mute")
+  piers = make(tab, change)
+  expect not piers.is_empty()
+  wait(250ms)
+  for pier in piers {
+    for hand in Hand.all { expect not is_taken_as_slice(tab, pier, hand) }
+  }
+
+  wait(350ms)
+  expect is_taken_as_slice(tab, piers[0], :finger)
+}
+
+test "ending a pause with two presses of a key doesn't slice the party that gets the focus back" {
+  tab = open_tab("/")
+  key_to(tab, 0, 5)
+  tab.press("p")
+  key = each("enter", "space")
+  tab.press(key)
+  wait(250ms)
+  tab.press(key)
+  expect tab.is_focused(party(0)) and waiting(tab) == ["24", "18", "20"]
 }
 
 // Puts a finger this many pixels to the right of a cut.
