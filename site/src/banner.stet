@@ -38,7 +38,7 @@ pub view Banner() {
         class="ghost icon"
         aria-label="Pause and rules"
         data-tip="Pause and rules"
-        on.click={game.set_paused(true)}
+        on.click={game.pause()}
       >
         <Icon name={if game.current.harbor.now == 0 { icons.info } else { icons.pause }}/>
       </button>

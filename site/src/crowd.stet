@@ -25,11 +25,7 @@ pub view Crowd(party: Party, pier: Int) {
   }
 
   fn press(event: PointerEvent) {
-    if event.button != 0 or @pressed_by is not none { return }
-
-    // A party from the road can take a pier at once, and the rest of a double click mustn't slice
-    // it.
-    if game.is_boarding(pier) { return }
+    if event.button != 0 or @pressed_by is not none or game.is_unseen(pier) { return }
     @pressed_by = event.id
     follow(event)
   }
@@ -41,16 +37,15 @@ pub view Crowd(party: Party, pier: Int) {
     slice()
   }
 
-  // The keys begin at the middle, and then step between the odd cuts.
-  fn nudge(step: Int) {
-    people = if @cut_at is some(now_at) { now_at + step } else { cut.nearest(party.size, 0.5) }
-    game.aim_at(Split { pier, cut: people.clamp(1, party.size - 1) })
+  // The focus that a closing dialog hands back brings no cut, so a second Enter has none to slice.
+  fn take_focus() {
+    if not game.is_unseen(pier) { game.nudge(pier, 0) }
   }
 
   fn press_key(event: KeyEvent) {
     match event.key {
-      "ArrowLeft" => nudge(-2)
-      "ArrowRight" => nudge(2)
+      "ArrowLeft" => game.nudge(pier, -2)
+      "ArrowRight" => game.nudge(pier, 2)
       "Enter" | " " => if not event.repeat { slice() }
       "Escape" => call_off()
       else => return
@@ -87,7 +82,7 @@ pub view Crowd(party: Party, pier: Int) {
     aria-valuemin="0"
     aria-valuemax={party.size}
     aria-valuenow={@cut_at else 0}
-    on.focus={nudge(0)}
+    on.focus={take_focus()}
     on.blur={call_off()}
     on.keydown={press_key(event)}
     on.pointerdown={press(event)}

@@ -179,6 +179,7 @@ test "on a narrow phone, a finger can reach every cut that can sail in each of S
   // Twins of the largest boats bring the largest parties.
   moves = play_days_on_time(tab, [19, 23, 29, 31, 37])
   expect moves.map(move => move.size).sorted()[17..] == [64, 68, 70]
+  wait(500ms)
   for move in moves {
     wait_for_party(tab, move)
     free = boats_in(tab).map(text => number(text))

@@ -1,6 +1,7 @@
 // The page's state: the week that's being played, and the cut that's being considered.
 import widgets/toasts
-import ./harbor { Party, Split }
+import ./cut
+import ./harbor { Party, Split, pier_count }
 import ./pace
 import ./primes { Seats }
 import ./saved
@@ -18,6 +19,9 @@ pub var current = if saved.best == 0 { Week(first_seed) } else { random_week() }
 pub var is_paused = false
 pub var departures: List<Departure> = []
 var aim: Aim? = none
+
+// The piers that have only just changed or been uncovered, oldest first.
+var unseen: List<Int> = []
 
 pub live clock_pace = pace.of(@current.harbor, saved.is_untimed)
 
@@ -47,6 +51,17 @@ pub fn aim_at(split: Split) {
   @aim = Aim { party_id: party.id, split }
 }
 
+// The keys begin at the middle, and then step between the odd cuts.
+pub fn nudge(pier: Int, step: Int) {
+  party = @current.harbor.party_on(pier) else return
+  people = match @proposal {
+    some(split) if split.pier == pier => split.cut + step
+    else => cut.nearest(party.size, 0.5)
+  }
+
+  aim_at(Split { pier, cut: people.clamp(1, party.size - 1) })
+}
+
 pub fn stop_aiming(pier: Int) {
   if @aim?.split.pier == pier { @aim = none }
 }
@@ -57,6 +72,7 @@ pub fn slice(split: Split) -> Bool {
   trip = @current.launch(split) else return false
   sound.cast_off(trip)
   see_off(Departure { party, split })
+  give_time_to_see([split.pier])
   true
 }
 
@@ -68,20 +84,36 @@ action see_off(departure: Departure) {
   @departures.retain(other => other != departure)
 }
 
-pub fn is_boarding(pier: Int) -> Bool { @departures.any(departure => departure.split.pier == pier) }
+// A press on such a pier was meant for whatever was there before: a party that has gone, or a
+// dialog's button that's being double clicked.
+pub fn is_unseen(pier: Int) -> Bool { @unseen.has(pier) }
 
-pub fn set_paused(is_on: Bool) { @is_paused = is_on }
+action give_time_to_see(piers: List<Int>) {
+  overlap if running
+
+  @unseen += piers
+  await sleep(500ms)
+  @unseen.remove_range(0, piers.size)
+}
+
+fn uncover_piers() {
+  @is_paused = false
+  @aim = none
+  give_time_to_see(List.filled_by(pier_count, pier => pier))
+}
+
+pub fn pause() { @is_paused = true }
+pub fn resume() { uncover_piers() }
 
 pub fn open_next_day(twin: Seats) {
   @current.open_next_day(twin)
-  @aim = none
+  uncover_piers()
 }
 
 pub fn start_over() {
   @current = random_week()
   @departures = []
-  @is_paused = false
-  @aim = none
+  uncover_piers()
 }
 
 fn random_week() -> Week { Week(Random.below(1_000_000_000)) }
@@ -110,7 +142,10 @@ fn next_frame() -> Int {
 }
 
 fn pass_time(elapsed: Size) {
+  places = @current.harbor.piers
   for party in @current.advance(elapsed) {
+    pier = places.find_where(place => place?.party == party) else panic("it was on a pier")
+    give_time_to_see([pier])
     sound.give_up()
     toasts.show("The party of {party.size} gave up. You lose a star.", kind: :warning)
   }

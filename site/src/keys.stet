@@ -21,8 +21,9 @@ pub fn press(event: KeyEvent) {
   match chosen {
     :pick_pier(pier) => if game.current.harbor.party_on(pier) is not none {
       Window.focus("party-{pier}")
+      game.nudge(pier, 0)
     }
-    :pause => game.set_paused(true)
+    :pause => game.pause()
     :mute => saved.toggle_muted()
   }
 }

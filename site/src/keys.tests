@@ -18,6 +18,17 @@ test "a party can be picked, cut and sent off with the keys" {
   expect tab.is_focused(party(2))
 }
 
+test "Tab and a pier's number both bring a cut, even to a party that already has the focus" {
+  tab = open_tab("/")
+  tab.press("1")
+  tab.press("tab")
+  expect tab.is_focused(party(1)) and tab.texts(css(".count")) == ["9", "9"]
+  tab.press("escape")
+  expect tab.texts(css(".count")) == []
+  tab.press("2")
+  expect tab.texts(css(".count")) == ["9", "9"]
+}
+
 test "the cut stops at each end of the line" {
   tab = open_tab("/")
   tab.press("2")

@@ -6,7 +6,7 @@ import ./keys
 import ./timetable { trip_time }
 
 pub view Pause() {
-  <dialog.Dialog class="pause" aria-label="Paused" on.close={game.set_paused(false)}>
+  <dialog.Dialog class="pause" aria-label="Paused" on.close={game.resume()}>
     <h2>"Harbor rules"</h2>
     <ul>
       <li>
@@ -29,9 +29,7 @@ pub view Pause() {
     <shortcuts.Sheet class="key-list" commands={keys.commands}/>
     <footer>
       <button class="ghost" on.click={await abandon_week()}>"Start a new week"</button>
-      <button class="primary" autofocus on.click={game.set_paused(false)}>
-        "Back to the lake"
-      </button>
+      <button class="primary" autofocus on.click={game.resume()}>"Back to the lake"</button>
     </footer>
   </dialog.Dialog>
 }

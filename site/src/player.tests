@@ -31,7 +31,7 @@ pub fn slice(tab: BrowserTab, pier: Int, people: Int) {
 
 // Aims with the keys, which needs no layout and so is quicker.
 pub fn key_to(tab: BrowserTab, pier: Int, people: Int) {
-  tab.focus(party(pier))
+  tab.press("{pier + 1}")
   start = number(tab.attribute(party(pier), "aria-valuenow") else "")
   for _ in 0..(people - start).abs() / 2 {
     tab.press(if people < start { "left" } else { "right" })
