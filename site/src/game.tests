@@ -1,5 +1,5 @@
 import test_tabs { BrowserTab, becomes_true, css, open_tab, wait }
-import ./player { advice_line, key_in, point, stars, waiting }
+import ./player { advice_line, key_in, open_quick_tab, point, stars, waiting }
 
 with test_tabs
 
@@ -58,6 +58,28 @@ test "Untimed stops the clock while somebody can sail" {
   tab.click("Untimed")
   wait(3s)
   expect patience(tab, 1) == "Gives up in 41 s"
+}
+
+test "in an untimed game, a party that can sail doesn't give up as another one's boats leave" {
+  tab = open_quick_tab()
+  key_in(tab, 0, 5)
+  wait(44.5s)
+  tab.click("Untimed")
+  key_in(tab, 1, 7)
+  wait(1m)
+  expect stars(tab) == "5 of 5 stars" and tab.texts(css(".queue .size, .tag")) == ["20", "1 way"]
+}
+
+test "in an untimed game, the clock doesn't skip past the last moment that a party could sail" {
+  tab = open_quick_tab()
+  key_in(tab, 2, 3)
+  wait(14.75s)
+
+  // The 18 needs one of these boats, which are back half a second before it gives up.
+  key_in(tab, 0, 11)
+  tab.click("Untimed")
+  wait(1m)
+  expect stars(tab) == "5 of 5 stars" and tab.texts(css(".queue .size, .tag")) == ["18", "2 ways"]
 }
 
 test "nobody loses patience while the tab is hidden" {
