@@ -132,7 +132,8 @@ task keep_time {
     now = await next_frame()
 
     // A hidden tab gets no frames, so a long gap counts as a short one.
-    pass_time((now - last_frame).clamp(0, 250) * @clock_pace.speed)
+    frame = (now - last_frame).clamp(0, 250)
+    pass_time(pace.step(@current.harbor, saved.is_untimed, frame))
     last_frame = now
   }
 }

@@ -175,6 +175,12 @@ pub fn Harbor.advance(edit self, elapsed: Size) -> List<Party> {
   lost
 }
 
+// What the harbor becomes, for claims, which can't call a method that edits.
+pub fn advanced(take today: Harbor, elapsed: Size) -> Harbor {
+  _ = today.advance(elapsed)
+  today
+}
+
 fn Harbor.fill_piers(edit self) {
   claim identical(self, Harbor { ..old self, road: @road, piers: @piers })
   claim are_seated(old @road, old @piers, self)

@@ -1,7 +1,7 @@
 // A whole game: six days at the harbor, with a fleet that grows each evening.
 import random { Rng }
 import ./fleet { Boat, can_carry }
-import ./harbor { Harbor, Party, Split, out_of_patience }
+import ./harbor { Harbor, Party, Split, advanced, out_of_patience }
 import ./primes { PartySize, Seats, next_seats }
 import ./timetable { Day, book_parties, trip_time }
 import ./warning { is_stuck, stranded_by }
@@ -92,14 +92,9 @@ pub fn Week.next_boat(self) -> Seats {
   next_seats(@fleet_seats().max() else panic("the fleet is never empty"))
 }
 
-// A claim can't call a method that edits, so it names what the harbor should become by these.
+// A claim can't call a method that edits, so it names what the harbor should become by this.
 fn launched(take today: Harbor, split: Split) -> Harbor {
   _ = today.launch(split)
-  today
-}
-
-fn advanced(take today: Harbor, elapsed: Size) -> Harbor {
-  _ = today.advance(elapsed)
   today
 }
 
