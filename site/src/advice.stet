@@ -6,7 +6,7 @@ import ./warning
 
 pub fn line(today: Harbor, proposal: Split?, clock_pace: Pace) -> Text {
   if proposal is some(split) { return verdict(today, split) }
-  if today.now == 0 {
+  if not today.has_launched() {
     return "Slice a party where both sides fill a boat. The clock starts when you do."
   }
 

@@ -40,7 +40,7 @@ pub view Banner() {
         data-tip="Pause and rules"
         on.click={game.pause()}
       >
-        <Icon name={if game.current.harbor.now == 0 { icons.info } else { icons.pause }}/>
+        <Icon name={if game.current.harbor.has_launched() { icons.pause } else { icons.info }}/>
       </button>
     </div>
   </header>

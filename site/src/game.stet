@@ -73,6 +73,9 @@ pub fn slice(split: Split) -> Bool {
   sound.cast_off(trip)
   see_off(Departure { party, split })
   give_time_to_see([split.pier])
+
+  // A party that's due takes the free pier, even if the clock is still.
+  pass_time(0)
   true
 }
 
@@ -138,7 +141,7 @@ task keep_time {
   }
 }
 
-fn next_frame() -> Int {
+pub fn next_frame() -> Int {
   (await Window.next_frame()).round().to_int() else panic("a frame's time is a number")
 }
 

@@ -1,5 +1,5 @@
 import test_tabs { BrowserTab, becomes_true, css, open_tab, wait }
-import ./player { advice_line, key_in, open_quick_tab, point, stars, waiting }
+import ./player { advice_line, key_in, open_quick_tab, play_days_on_time, point, stars, waiting }
 
 with test_tabs
 
@@ -54,10 +54,23 @@ test "Untimed stops the clock while somebody can sail" {
   tab.click("Untimed")
   key_in(tab, 0, 5)
   wait(2m)
-  expect patience(tab, 1) == "Gives up in 44 s"
+  expect patience(tab, 1) == "Gives up in 45 s"
+  expect advice_line(tab) == "Keep the right sizes in harbor for the parties still to come."
   tab.click("Untimed")
-  wait(3s)
-  expect patience(tab, 1) == "Gives up in 41 s"
+  wait(3.1s)
+  expect patience(tab, 1) == "Gives up in 42 s"
+}
+
+test "while the clock is still, a party that's due takes the pier that a slice frees" {
+  set_time_limit(5m)
+  tab = open_quick_tab()
+  _ = play_days_on_time(tab, [7, 13, 5])
+  key_in(tab, 0, 3)
+  wait(24.6s)
+  tab.click("Untimed")
+  key_in(tab, 1, 13)
+  wait(1m)
+  expect waiting(tab) == ["26", "34", "26", "36"] and patience(tab, 1) == "Gives up in 26 s"
 }
 
 test "in an untimed game, a party that can sail doesn't give up as another one's boats leave" {

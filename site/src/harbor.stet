@@ -206,6 +206,9 @@ fn Harbor.fill_piers(edit self) {
   }
 }
 
+// An untimed game's clock can still be at 0 after several launches.
+pub fn Harbor.has_launched(self) -> Bool { @boats.any(boat => boat.back_at > 0) }
+
 pub fn Harbor.is_deserted(self) -> Bool {
   claim result == (@parties_left() == 0)
 

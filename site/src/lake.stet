@@ -1,6 +1,7 @@
 // The fleet, at its berths and out on the water.
 import ./fleet { Boat, Pair }
 import ./game
+import ./pace { casting_off }
 import ./route
 import ./scenery { Island, Shore }
 
@@ -29,11 +30,21 @@ pub view Lake() {
 
 // A boat, and while it's away, the marker that counts down to its return.
 view Berth(berth: Int, boat: Boat, is_left: Bool, is_right: Bool) {
+  var since_launch = 0
   live today = game.current.harbor
   live is_in = boat.is_in(@today.now)
   live seconds = @today.seconds_until(boat.back_at)
   live home = route.mooring(berth, @today.boats.size)
-  live spot = route.whereabouts(@today, berth)
+  live spot = route.whereabouts(@today, berth, @since_launch)
+
+  task cast_off {
+    restart on @is_in
+
+    @since_launch = 0
+    if @is_in { return }
+    start = await game.next_frame()
+    while @since_launch < casting_off { @since_launch = await game.next_frame() - start }
+  }
 
   if not @is_in {
     <div

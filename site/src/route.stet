@@ -14,8 +14,9 @@ pub fn mooring(berth: Int, berth_count: Int) -> Spot {
   Spot { x: (F64(berth) + 1.0) * 100.0 / (F64(berth_count) + 1.0), y: mooring_y }
 }
 
-// A trip goes out to the front of the island, once round it, and back to the berth.
-pub fn whereabouts(today: Harbor, berth: Int) -> Spot {
+// A trip goes out to the front of the island, once round it, and back to the berth. A boat casts
+// off in real time, of which `since_launch` has passed, so it leaves even while the clock is still.
+pub fn whereabouts(today: Harbor, berth: Int, since_launch: Int) -> Spot {
   boat = today.boats[berth]
   home = mooring(berth, today.boats.size)
   if boat.is_in(today.now) { return home }
@@ -23,11 +24,10 @@ pub fn whereabouts(today: Harbor, berth: Int) -> Spot {
   time_left = boat.back_at - today.now
   time_out = today.trip_time - time_left
 
-  // Boats that left together sail in line, and not on top of each other.
-  boats_ahead = today.boats[berth + 1..].count(other => other.back_at == boat.back_at)
-  angle = tau * F64(time_out) / F64(today.trip_time) - 0.2 * F64(boats_ahead)
+  // Boats that left together sail in line, in the order of their berths.
+  angle = tau * F64(time_out) / F64(today.trip_time) + 0.016 * (home.x - 50.0)
   on_tour = Spot { x: 50.0 + 43.0 * angle.sin(), y: 53.0 + 10.0 * angle.cos() }
-  between(home, on_tour, min(F64(min(time_out, time_left)) / F64(casting_off), 1.0))
+  between(home, on_tour, min(F64(min(since_launch, time_left)) / F64(casting_off), 1.0))
 }
 
 fn between(from: Spot, to: Spot, progress: F64) -> Spot {

@@ -5,7 +5,7 @@ test "a boat goes behind the island and comes home, without a jump" {
   _ = today.launch(Split { pier: 0, cut: 5 })
   for _ in 0..1000 {
     _ = today.advance(10)
-    spot = whereabouts(today, 1)
+    spot = whereabouts(today, 1, today.now)
     expect (spot.x - last.x).abs() < 1.0 and (spot.y - last.y).abs() < 1.0
     furthest = min(furthest, spot.y)
     last = spot
