@@ -1,5 +1,7 @@
-import test_tabs { open_tab }
-import ./player { lose_first_tuesday, waiting }
+import test_tabs { open_tab, wait }
+import ./player {
+  key_in, lose_first_tuesday, open_quick_tab, play_days_on_time, play_moves, waiting,
+}
 
 with test_tabs
 
@@ -27,4 +29,15 @@ test "the sound can be muted by its button or its key, and stays that way" {
   expect tab.is_visible("Unmute")
   tab.press("m")
   expect tab.is_visible("Mute")
+}
+
+test "a finished week's score outlasts a reload while its last boats are leaving" {
+  set_time_limit(5m)
+  tab = open_quick_tab()
+  moves = play_days_on_time(tab, [7, 13, 5, 19, 37])
+  play_moves(tab, moves[..19])
+  key_in(tab, moves[19].split.pier, moves[19].split.cut)
+  wait(500ms)
+  tab.reload()
+  expect tab.stored(:local, "best") == "2190"
 }
