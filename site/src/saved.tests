@@ -1,6 +1,6 @@
-import test_tabs { open_tab, wait }
+import test_tabs { BrowserTab, becomes_true, open_tab }
 import ./player {
-  key_in, lose_first_tuesday, open_quick_tab, play_days_on_time, play_moves, waiting,
+  key_in, lose_first_tuesday, open_quick_tab, play_days_on_time, play_moves, stars, waiting,
 }
 
 with test_tabs
@@ -31,13 +31,32 @@ test "the sound can be muted by its button or its key, and stays that way" {
   expect tab.is_visible("Mute")
 }
 
-test "a finished week's score outlasts a reload while its last boats are leaving" {
-  set_time_limit(5m)
-  tab = open_quick_tab()
+type Ending = last_party_sails | last_party_gives_up | last_star_goes
+
+// Plays up to the moment that the week is decided, and returns its score.
+fn end_week(tab: BrowserTab, ending: Ending) -> Int {
+  if ending == :last_star_goes {
+    key_in(tab, 0, 11)
+    expect becomes_true(2m, () => stars(tab) == "0 of 5 stars")
+    return 24
+  }
+
   moves = play_days_on_time(tab, [7, 13, 5, 19, 37])
   play_moves(tab, moves[..19])
-  key_in(tab, moves[19].split.pier, moves[19].split.cut)
-  wait(500ms)
+  last = moves[19]
+  if ending == :last_party_sails {
+    key_in(tab, last.split.pier, last.split.cut)
+    return 2190
+  }
+
+  expect becomes_true(1m, () => stars(tab) == "4 of 5 stars")
+  2190 - last.size
+}
+
+test "however a week ends, its score is saved at once, and outlasts a reload" {
+  set_time_limit(5m)
+  tab = open_quick_tab()
+  score = end_week(tab, each(Ending.all))
   tab.reload()
-  expect tab.stored(:local, "best") == "2190"
+  expect tab.stored(:local, "best") == "{score}"
 }
