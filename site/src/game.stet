@@ -121,8 +121,9 @@ pub fn start_over() {
 
 fn random_week() -> Week { Week(Random.below(1_000_000_000)) }
 
+// This doesn't wait for the results to show, since the player may not.
 task keep_score {
-  run while @is_over
+  run while @current.stage() is :finished | :ruined
 
   saved.record_score(@current.carried())
 }
