@@ -31,6 +31,14 @@ test "the plot puts a split where its two boats' lines cross" {
   expect tab.texts(css(".lit text")) == ["5", "19"]
 }
 
+test "the keys can trace a split that was never used" {
+  tab = open_tab("/")
+  lose_first_tuesday(tab)
+  tab.focus(css(".dot.used"))
+  tab.press("right")
+  expect tab.texts(css(".reading")) == ["28 = 11 + 17, never used."]
+}
+
 test "the logbook lists the trips" {
   tab = open_tab("/")
   lose_first_tuesday(tab)
