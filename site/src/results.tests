@@ -1,4 +1,4 @@
-import test_tabs { css, open_tab, role }
+import test_tabs { BrowserTab, css, open_tab, role }
 import ./player { boats_in, lose_first_tuesday, stars, waiting }
 
 with test_tabs
@@ -31,12 +31,27 @@ test "the plot puts a split where its two boats' lines cross" {
   expect tab.texts(css(".lit text")) == ["5", "19"]
 }
 
-test "the keys can trace a split that was never used" {
+fn traced(tab: BrowserTab) -> List<Text> { tab.texts(css(".reading, .lit text")) }
+
+test "the keys can trace every split that the pointer can, and stop at each end" {
   tab = open_tab("/")
   lose_first_tuesday(tab)
-  tab.focus(css(".dot.used"))
-  tab.press("right")
-  expect tab.texts(css(".reading")) == ["28 = 11 + 17, never used."]
+  by_pointer = List.filled_by(21, i => {
+    tab.hover(css(".dot:nth-of-type({i + 1})"))
+    traced(tab)
+  })
+
+  expect Set.of(by_pointer).size == 21
+  tab.focus(role(:tab, "Plot"))
+  for _ in 0..3 {
+    if tab.count(css(".dot:focus")) == 0 { tab.press("tab") }
+  }
+
+  for _ in 0..21 { tab.press("left") }
+  for shown in by_pointer + by_pointer[20..] {
+    expect traced(tab) == shown
+    tab.press("right")
+  }
 }
 
 test "the logbook lists the trips" {
