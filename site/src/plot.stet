@@ -36,7 +36,14 @@ pub view Plot(played: Week) {
         />
       }
       for i, split in @splits key i {
-        <Dot scale={@scale} split={split} on.pick={@picked = split}/>
+        <Dot
+          id="split-{i}"
+          scale={@scale}
+          split={split}
+          on.pick={@picked = split}
+          on.keydown.left.prevent={Window.focus("split-{max(i - 1, 0)}")}
+          on.keydown.right.prevent={Window.focus("split-{min(i + 1, @splits.size - 1)}")}
+        />
       }
     </svg>
     <figcaption>
@@ -85,8 +92,10 @@ view Wake(scale: Scale, seats: Seats, is_lit: Bool) {
   </g>
 }
 
-view Dot(scale: Scale, split: Tally, on.pick) {
+// Tab stops at the splits that were used, and the arrows go on to the others.
+view Dot(scale: Scale, split: Tally, on.pick, ...circle) {
   <circle
+    ...
     class="dot"
     class.used={split.uses > 0}
     class.costly={split.stranded > 0}
