@@ -115,6 +115,14 @@ test "the lake and the results fit a phone" {
   expect not tab.overflows_horizontally(css(".results"))
 }
 
+test "on a narrow phone, the first pier's counts don't cover the advice" {
+  tab = open_quick_tab()
+  tab.resize(320, 680)
+  tab.press("1")
+  advice = tab.bounding_box(css(".advice"))
+  expect tab.bounding_boxes(css(".count")).all(count => count.y >= advice.y + advice.height)
+}
+
 test "clicking and typing at random breaks nothing" {
   set_time_limit(2m)
   open_quick_tab().run_random_steps(80)
