@@ -1,5 +1,5 @@
 // Tests of the page as a whole.
-import test_tabs { BrowserTab, css, open_tab, wait }
+import test_tabs { BoundingBox, BrowserTab, css, open_tab, wait }
 import ./player {
   boats_in, key_in, lose_first_tuesday, number, open_quick_tab, party, pier_sizes,
   play_days_on_time, play_moves, stars, waiting,
@@ -115,12 +115,31 @@ test "the lake and the results fit a phone" {
   expect not tab.overflows_horizontally(css(".results"))
 }
 
-test "on a narrow phone, the first pier's counts don't cover the advice" {
+// Wednesday has the longest name, and a full coach.
+test "in windows from a narrow phone's up, what a player reads is whole and uncovered" {
+  set_time_limit(2m)
   tab = open_quick_tab()
-  tab.resize(320, 680)
+  _ = play_days_on_time(tab, [7])
   tab.press("1")
-  advice = tab.bounding_box(css(".advice"))
-  expect tab.bounding_boxes(css(".count")).all(count => count.y >= advice.y + advice.height)
+  wait(1s)
+  for (width, height) in [(320, 680), (360, 680), (390, 750), (768, 1024), (1280, 680)] {
+    tab.resize(width, height)
+    coach = tab.bounding_boxes(css(".coach b"))
+    rest = tab.bounding_boxes(css(".day, .carried, .stars, .advice, .count, .size, .tag, .due"))
+    expect coach.size == 4 and rest.size == 15
+    boxes = coach + rest
+    for i, box in boxes {
+      expect box.x >= 0.0 and box.x + box.width <= F64(width) and box.y + box.height <= F64(height)
+      expect boxes[..i].filter(other => overlap(box, other)) == []
+    }
+
+    expect tab.bounding_box(css(".score")).height < 30.0
+  }
+}
+
+fn overlap(a: BoundingBox, b: BoundingBox) -> Bool {
+  min(a.x + a.width, b.x + b.width) - max(a.x, b.x) > 0.5
+    and min(a.y + a.height, b.y + b.height) - max(a.y, b.y) > 0.5
 }
 
 test "clicking and typing at random breaks nothing" {
