@@ -32,3 +32,7 @@ small { color: inherit; }
   header { padding-inline: 0.6rem; }
   h1, b, .stars { font-size: 1rem; }
 }
+
+@media (width < 360px) {
+  .day small { display: none; }
+}

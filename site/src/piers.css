@@ -1,4 +1,5 @@
 .piers {
+  --pier-height: clamp(62px, 9.4vh, 92px);
   width: min(100%, 74rem);
   margin-inline: auto;
   padding: 0 1rem 0.9rem;
@@ -11,13 +12,15 @@
   display: grid;
   place-items: center;
   height: 2.6rem;
-  margin: 0 0 0.5rem;
+
+  /* A cut's counts stand 82 pixels above the foot of their pier. */
+  margin: 0 0 max(0.5rem, 82px - var(--pier-height));
   color: var(--paper);
   font: 1.25rem / 1.15 var(--font-heading);
   text-align: center;
 }
 
-.pier { position: relative; height: clamp(62px, 9.4vh, 92px); }
+.pier { position: relative; height: var(--pier-height); }
 
 /* The planks, and then the posts that they stand on. */
 .pier::before {

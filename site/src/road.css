@@ -51,3 +51,7 @@ b {
   line-height: 1.55rem;
   text-align: center;
 }
+
+@media (width < 360px) {
+  .road { gap: 0.6rem; padding-inline: 0.5rem; }
+}
