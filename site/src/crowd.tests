@@ -28,6 +28,16 @@ test "a cut that fills no boats is refused, with the reason" {
   expect advice_line(tab) == "18 = 9 + 9 can't sail. 9 is 3 × 3."
 }
 
+test "a click slices the cut that's showing, when the keys have moved it from under the pointer" {
+  tab = open_tab("/")
+  point(tab, 0, 11)
+  key_to(tab, 0, 5)
+  expect advice_line(tab) == "24 = 5 + 19 fills two boats, and strands nobody who's waiting."
+  tab.pointer_down()
+  tab.pointer_up()
+  expect boats_in(tab) == ["3", "7", "11", "13", "17"]
+}
+
 test "a drag slices where it ends, even if it has strayed over another party" {
   tab = open_tab("/")
   point(tab, 0, 3)
