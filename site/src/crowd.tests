@@ -1,8 +1,8 @@
 import test_tabs { BrowserTab, becomes_true, css, open_blank_tab, open_tab, wait }
 import ./cut { shortest_line }
 import ./player {
-  advice_line, boats_in, gap_after, key_in, key_to, number, party, play_days_on_time, point, slice,
-  wait_for_party, waiting,
+  advice_line, boats_in, gap_after, key_in, key_to, number, open_quick_tab, party,
+  play_days_on_time, point, slice, wait_for_party, waiting,
 }
 import ./warning { without }
 
@@ -28,13 +28,44 @@ test "a cut that fills no boats is refused, with the reason" {
   expect advice_line(tab) == "18 = 9 + 9 can't sail. 9 is 3 × 3."
 }
 
-test "a click slices the cut that's showing, when the keys have moved it from under the pointer" {
-  tab = open_tab("/")
-  point(tab, 0, 11)
-  key_to(tab, 0, 5)
-  expect advice_line(tab) == "24 = 5 + 19 fills two boats, and strands nobody who's waiting."
+// What can happen between a mouse's last move and its click.
+type Meanwhile = nothing | boats_return | keys_move_cut | keys_pick_pier_again
+
+test "a mouse that hasn't moved slices the cut that's showing, whatever has happened meanwhile" {
+  set_time_limit(2m)
+  meanwhile = each(Meanwhile.all)
+  tab = open_quick_tab()
+  tab.resize(320, 680)
+  key_in(tab, 1, 5)
+
+  // In so short a line, this is nearest to the cut at 3, but within reach of the one at 5.
+  tab.point_at(party(0), tab.bounding_box(party(0)).width * 3.95 / 24.0, 30.0)
+  match meanwhile {
+    :nothing => {}
+    :boats_return => wait(31s)
+    :keys_move_cut => key_to(tab, 0, 7)
+    :keys_pick_pier_again => {
+      tab.press("3")
+      tab.press("1")
+    }
+  }
+
+  shown = tab.texts(css(".count"))
+  can_sail = tab.count(css(".count.ready")) == 2
   tab.pointer_down()
+  expect shown.size == 2 and tab.texts(css(".count")) == shown
   tab.pointer_up()
+  expect waiting(tab) == if can_sail { ["20"] } else { ["24", "20"] }
+  if can_sail { expect shown.all(seats => not boats_in(tab).has(seats)) }
+}
+
+test "a finger slices where it lands, though the keys had put the cut elsewhere" {
+  tab = open_blank_tab()
+  tab.add_touch_screen()
+  tab.visit("/")
+  key_to(tab, 0, 11)
+  tab.finger_down(party(0), gap_after(5), 30.0)
+  tab.finger_up()
   expect boats_in(tab) == ["3", "7", "11", "13", "17"]
 }
 
