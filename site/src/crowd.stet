@@ -27,7 +27,9 @@ pub view Crowd(party: Party, pier: Int) {
   fn press(event: PointerEvent) {
     if event.button != 0 or @pressed_by is not none or game.is_unseen(pier) { return }
     @pressed_by = event.id
-    follow(event)
+
+    // A mouse has already aimed, and its click is for the cut and the warning that are showing.
+    if event.touch or event.pen or @cut_at is none { follow(event) }
   }
 
   // This slices where the cut is showing, even if the pointer slipped as it was let go.
