@@ -99,24 +99,24 @@ action give_time_to_see(piers: List<Int>) {
   @unseen.remove_range(0, piers.size)
 }
 
-fn uncover_piers() {
+pub fn pause() { @is_paused = true }
+
+// Every way back to the lake from a dialog or the results ends here.
+pub fn resume() {
   @is_paused = false
   @aim = none
   give_time_to_see(List.filled_by(pier_count, pier => pier))
 }
 
-pub fn pause() { @is_paused = true }
-pub fn resume() { uncover_piers() }
-
 pub fn open_next_day(twin: Seats) {
   @current.open_next_day(twin)
-  uncover_piers()
+  resume()
 }
 
 pub fn start_over() {
   @current = random_week()
   @departures = []
-  uncover_piers()
+  resume()
 }
 
 fn random_week() -> Week { Week(Random.below(1_000_000_000)) }
