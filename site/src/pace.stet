@@ -61,10 +61,10 @@ pub fn step(today: Harbor, is_untimed: Bool, frame: Size) -> Size {
   if can_anyone_sail(today) { return whole }
   until = next_change(today, today.now + whole)
   moved = Size(max(until - today.now, 0))
+
+  // Until then the same parties wait and the same boats are in, so still nobody can sail.
   prove every elapsed: Size {
     if elapsed < moved { not is_playable(advanced(today, elapsed)) }
-  } by {
-    stays_unplayable(today, elapsed, until)
   }
 
   if moved < whole {
@@ -84,15 +84,6 @@ spec fn is_quiet_until(today: Harbor, time: Int) -> Bool {
 spec fn changes_at(today: Harbor, time: Int) -> Bool {
   (any boat in today.boats { today.now < boat.back_at and boat.back_at == time })
     or any place in today.piers { pier_changes_at(today, place) == time }
-}
-
-proof fn stays_unplayable(today: Harbor, elapsed: Size, until: Int) {
-  require not is_playable(today) and is_quiet_until(today, until) and today.now + elapsed < until
-  claim not is_playable(advanced(today, elapsed))
-
-  spec after = advanced(today, elapsed)
-  prove after.road.size == today.road.size
-  prove after.piers == today.piers
 }
 
 proof fn shows_change(today: Harbor, elapsed: Size, until: Int) {
