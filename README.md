@@ -6,6 +6,8 @@ the next group.
 
 - **To slice,** point along a party and click, or slide a finger and lift it. With the keys, pick a
   pier with 1 to 4, move the cut with ← and →, and press Enter. P pauses, and M mutes.
+- **A pier ignores clicks and taps for half a second** after its party goes or a dialog closes, so
+  the rest of a double click can't slice a party that you haven't seen.
 - **A party turns red** if your cut would leave it without a pair. The coaches show who's next.
 - **A week has six days,** each with a faster queue. Every evening the fleet gains the next prime,
   and a twin of a boat that you choose.
@@ -13,6 +15,7 @@ the next group.
 - **The clock** starts with each day's first slice, and skips ahead while nobody can sail. Untimed
   stops it while somebody can.
 - **The week ends** with a plot of the splits that you used, among all those that your fleet allows.
+  Point at one to trace its boats, or Tab into the plot and use ← and →.
 
 The browser keeps your best score and your settings. A reload starts a new week.
 
@@ -24,11 +27,20 @@ It needs Node 22.15 or later, and the tests need Chromium too.
     stet test --thorough --scripts    # runs the tests
     stet release                      # writes the site to site/dist
 
-## An open question
+## Open questions
 
-Does a split "leave without a pair" a party that already had none? Here it does, so the warning
-marks every other waiting party that would have no pair afterward. The tag tells the two apart, as
-"Stranded" or "Still no pair", and the plot and logbook only blame a split for the first kind.
+1. **Does a split "leave without a pair" a party that already had none?** Here it does, so the
+   warning marks every other waiting party that would have no pair afterward. The tag tells the two
+   apart, as "Stranded" or "Still no pair", and the plot and logbook only blame a split for the
+   first kind. The warning could mark just that kind too.
+2. **Is a party "waiting" once its coach is here, but every pier is taken?** Here it isn't. So a cut
+   can be said to strand nobody, and that party then steps onto the freed pier with no pair. The
+   warning could mark the coach as well.
+3. **Should a week in progress outlast a reload?** Here it doesn't, and the page doesn't ask first.
+   An untimed week can take a long while, and a phone may reload a tab that was put away.
+4. **Do phones need a layout of their own?** Upright, one shows just the next coach where a wide
+   window shows three, and the logbook's boats are off to the side. Sideways, the fleet and the
+   piers don't fit on the screen together.
 
 ## The rules, and what's proved
 
@@ -59,12 +71,13 @@ These are proved too:
   that ends a day without a loss wins one back. Other launches and new days leave them alone
   (`week.stet`).
 - **The record.** Each day's trips, losses and parties still to serve add up to the number that it
-  brings. A trip is blamed for just the parties whose last pair it took (`week.stet`).
+  brings. A trip is blamed for just the parties on the piers whose last pair it took (`week.stet`).
 - **A new day** opens just when it's evening and the twin is a size in the fleet. The fleet gains
   that twin and the next prime, every boat is in, and a party is waiting (`week.stet`).
 - **A party's ways** are the splits that it could sail by now, each listed once (`fleet.stet`).
-- **The clock's pace** is never hurried while somebody can sail. After a day's first slice, it's
-  only still if nobody is left, or if the game is untimed and somebody can sail (`pace.stet`).
+- **The clock** never hurries through a moment when somebody could sail, and in an untimed game it
+  never passes one at all. Otherwise it doesn't stop between a day's first slice and its last party
+  (`pace.stet`).
 
 The proofs stop at those files, and don't say that the page calls them rightly or shows their
 answers. Nor do they say that a call ends, or that it never panics. Where the compiler can't show
@@ -77,11 +90,12 @@ that a size is even, an index is in range or a sum fits, that's checked as the p
   Sunday comes, every cut's marks are compared with a plain model's.
 - **Turning a gesture into a cut.** On a phone that's 320 pixels wide, each cut that can sail has at
   least 8 pixels to itself, in every size of party up to the largest, 78. One page test puts a
-  finger on each such cut through a Sunday whose parties reach 70.
+  finger on each such cut through a Sunday whose parties reach 70. Others check that a click slices
+  the cut that's showing, and that a hasty press slices nobody, however a party turned up.
 - **Whole weeks.** A search finds splits that keep nobody waiting, and plays them for generated
   seeds and twins, and once on the page. Another page test plays a week from what the page shows.
-- **The rest:** running the clock, the reasons given for a refusal, the totals, the plot and what's
-  saved.
+- **The rest:** running the clock, the reasons given for a refusal, the totals, the plot, what's
+  saved, and that Wednesday's figures are whole and uncovered in five sizes of window.
 
 No test listens to the sound, or sees a color: they read a marked party's class and its tag.
 
