@@ -3,6 +3,7 @@ import ./player {
   advice_line, boats_in, key_in, key_to, number, open_quick_tab, pier_sizes, play_days_on_time,
   point, slice, wait_for_party, waiting,
 }
+import ./primes { Seats }
 import ./warning { without }
 
 with test_tabs
@@ -110,6 +111,40 @@ test "a cut that's held still marks parties as they arrive, until its own party 
   expect advice_line(tab) == "36 = 7 + 29 would leave the 26 and the 34 without a pair."
   wait(2s)
   expect marked(tab) == [] and tab.texts(css(".tag")) == ["No pair in", "1 way"]
+}
+
+// Slices Friday's 34, and waits until its second coach has one party left for want of a pier.
+fn fill_fridays_piers(twins: [Seats], cut: Int) -> BrowserTab {
+  tab = open_quick_tab()
+  _ = play_days_on_time(tab, twins)
+  key_in(tab, 1, cut)
+  wait(24.6s)
+  expect tab.texts(css(".due"))[0] == "here"
+  tab
+}
+
+test "a party whose coach is here is marked, named and logged, but one that isn't due is not" {
+  set_time_limit(5m)
+  tab = fill_fridays_piers([7, 3, 13], 11)
+  expect waiting(tab) == ["14", "26", "26", "36"]
+  expect tab.texts(css(".coach b", text: "34")).size == 2
+  key_to(tab, 3, 17)
+  expect tab.count(css(".warned")) == 0
+  key_to(tab, 3, 5)
+  expect advice_line(tab) == "36 = 5 + 31 would leave the 34 without a pair."
+  expect tab.texts(css(".warned")) == ["34"]
+  expect tab.texts(css(".coach:first-of-type .warned")) == ["34"]
+  expect tab.name_of(css(".coach .warned [role=img]")) == "Stranded"
+  tab.press("enter")
+  expect tab.name_of(css(".queue:has(#party-3) .sign svg")) == "Gives up in 26 s"
+
+  // Nobody else is served, so this is the week's last trip.
+  wait(1m)
+  expect tab.count(css(".dot.costly[aria-label^='36 = 5 + 31'][aria-label$='1 party']")) == 1
+  tab.click("Logbook")
+  tab.press_in(css("th button", showing: "Trip"), "enter")
+  tab.press("enter")
+  expect tab.texts(css("tbody td"))[..5] == ["28", "Friday", "36", "5 + 31", "1"]
 }
 
 // Moves the cut along each waiting party, and compares the marks with those that a plain model
