@@ -46,6 +46,17 @@ pub fn Harbor.party_on(self, pier: Int) -> Party? {
   waiting.party
 }
 
+// A party is waiting from the moment that it's due. Those on the piers come first.
+pub fn Harbor.waiting(self) -> List<Party> {
+  claim every party: Party {
+    result.has(party)
+      == ((any place in @piers { place?.party == party })
+        or (@road.has(party) and party.due_at <= @now))
+  }
+
+  @piers.filter_map(place => place?.party) + @road.filter(party => party.due_at <= @now)
+}
+
 pub spec fn Harbor.parties_left(self) -> Int {
   @road.size + @piers.count(place => place is not none)
 }

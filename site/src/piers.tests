@@ -8,9 +8,17 @@ import ./warning { without }
 
 with test_tabs
 
+// Places 0 to 3 are the piers, and the next four are the seats of the first coach.
 fn marked(tab: BrowserTab) -> List<Int> {
-  if tab.count(css(".warned")) == 0 { return [] }
-  [0, 1, 2, 3].filter(pier => tab.count(css(".warned #party-{pier}")) == 1)
+  total = tab.count(css(".warned"))
+  if total == 0 { return [] }
+  piers = [0, 1, 2, 3].filter(pier => tab.count(css(".warned #party-{pier}")) == 1)
+  if piers.size == total { return piers }
+  seats = [4, 5, 6, 7].filter(
+    place => tab.count(css(".coach:first-of-type b.warned:nth-of-type({place - 3})")) == 1
+  )
+  expect piers.size + seats.size == total
+  piers + seats
 }
 
 test "the warning follows the cut, and marks just the parties that it would strand" {
@@ -148,16 +156,20 @@ test "a party whose coach is here is marked, named and logged, but one that isn'
 }
 
 // Moves the cut along each waiting party, and compares the marks with those that a plain model
-// works out from the boats and parties that show. It returns the piers that each cut marked.
+// works out from the boats and parties that show. It returns the places that each cut marked.
 fn check_every_cut(tab: BrowserTab) -> List<List<Int>> {
-  sizes = pier_sizes(tab)
+  var sizes = pier_sizes(tab)
+  if tab.is_visible("here") {
+    sizes += tab.texts(css(".coach:first-of-type b")).map(text => number(text))
+  }
+
   free = boats_in(tab).map(text => number(text))
   var seen = List<List<Int>>()
-  for pier, size in sizes {
+  for pier, size in sizes[..4] {
     for people in 1..size by 2 {
       if people == 1 { key_to(tab, pier, 1) } else { tab.press("right") }
       rest = without(free, people, size - people)
-      expected = [0, 1, 2, 3].filter(other => {
+      expected = List.filled_by(sizes.size, place => place).filter(other => {
         left = rest else return false
         other != pier
           and sizes[other] > 0
@@ -185,4 +197,19 @@ test "as each of Sunday's coaches comes, every cut marks what a plain model does
   // The day has to be tight enough to try the warning.
   expect [0, 1, 2, 3].all(pier => seen.any(piers => piers.has(pier)))
   expect seen.any(piers => piers.size > 1)
+}
+
+test "while a coach waits for piers, every cut marks what a plain model does" {
+  set_time_limit(5m)
+  tab = open_quick_tab()
+  moves = play_days_on_time(tab, [5, 13, 19, 29, 37])
+  var seen = List<List<Int>>()
+  for turn, move in moves[..3] {
+    key_in(tab, move.split.pier, move.split.cut)
+    if turn == 0 { wait(16.6s) }
+    expect tab.is_visible("here")
+    seen += check_every_cut(tab)
+  }
+
+  expect [4, 5, 6].all(place => seen.any(places => places.has(place)))
 }

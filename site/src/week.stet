@@ -1,6 +1,6 @@
 // A whole game: six days at the harbor, with a fleet that grows each evening.
 import random { Rng }
-import ./fleet { Boat, can_carry }
+import ./fleet { Boat, can_carry, has_pair }
 import ./harbor { Harbor, Party, Split, advanced, out_of_patience }
 import ./primes { PartySize, Seats, next_seats }
 import ./timetable { Day, book_parties, trip_time }
@@ -138,10 +138,12 @@ pub fn Week.launch(edit self, split: Split) -> Trip? {
     }
   }
 
-  // The trip is blamed for just the parties that had a pair before it, and have none now.
+  // The trip is blamed for just the waiting parties that had a pair before it, and have none now.
   claim if result is some(trip) {
-    trip.stranded == range_list(0, before.piers.size)
-      .count(pier => is_stuck(@harbor, pier) and not is_stuck(before, pier))
+    trip.stranded == @harbor.waiting().count(party => {
+      has_pair(before.boats, before.now, party.size)
+        and not has_pair(@harbor.boats, @harbor.now, party.size)
+    })
   }
 
   claim if result is not none and @harbor.is_deserted() and @losses.all(loss => loss.day != @day) {
