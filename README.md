@@ -9,6 +9,8 @@ the next group.
 - **A pier ignores clicks and taps for half a second** after its party goes or a dialog closes, so
   the rest of a double click can't slice a party that you haven't seen.
 - **A party turns red** if your cut would leave it without a pair. The coaches show who's next.
+- **A party is waiting from the moment that it's due,** so one whose coach is "here" is marked on
+  that coach, with a sign. Its patience only starts on a pier.
 - **A week has six days,** each with a faster queue. Every evening the fleet gains the next prime,
   and a twin of a boat that you choose.
 - **A party that gives up costs one of five stars,** and a day without a loss wins one back.
@@ -33,12 +35,9 @@ It needs Node 22.15 or later, and the tests need Chromium too.
    warning marks every other waiting party that would have no pair afterward. The tag tells the two
    apart, as "Stranded" or "Still no pair", and the plot and logbook only blame a split for the
    first kind. The warning could mark just that kind too.
-2. **Is a party "waiting" once its coach is here, but every pier is taken?** Here it isn't. So a cut
-   can be said to strand nobody, and that party then steps onto the freed pier with no pair. The
-   warning could mark the coach as well.
-3. **Should a week in progress outlast a reload?** Here it doesn't, and the page doesn't ask first.
+2. **Should a week in progress outlast a reload?** Here it doesn't, and the page doesn't ask first.
    An untimed week can take a long while, and a phone may reload a tab that was put away.
-4. **Do phones need a layout of their own?** Upright, one shows just the next coach where a wide
+3. **Do phones need a layout of their own?** Upright, one shows just the next coach where a wide
    window shows three, and the logbook's boats are off to the side. Sideways, the fleet and the
    piers don't fit on the screen together.
 

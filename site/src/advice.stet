@@ -28,7 +28,7 @@ fn verdict(today: Harbor, split: Split) -> Text {
 }
 
 fn consequence(today: Harbor, split: Split) -> Text {
-  parties = warning.stranded_by(today, split).filter_map(pier => today.party_on(pier))
+  parties = warning.stranded_by(today, split)
   if parties.is_empty() { return "fills two boats, and strands nobody who's waiting." }
   names = parties.map(party => "the {party.size}").join(" and ")
   "would leave {names} without a pair."

@@ -40,8 +40,8 @@ pub live proposal: Split? = match @aim {
   else => none
 }
 
-// The piers that the warning marks.
-pub live warned: List<Int> = match @proposal {
+// The parties that the warning marks.
+pub live warned: List<Party> = match @proposal {
   some(split) => warning.stranded_by(@current.harbor, split)
   none => []
 }

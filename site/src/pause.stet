@@ -15,7 +15,7 @@ pub view Pause() {
       </li>
       <li>
         <b>"Look before you slice. "</b>
-        "Any waiting party that your cut would leave without a pair turns red. The coaches get no warning, so watch the road."
+        "Any waiting party that your cut would leave without a pair turns red, on a pier or on a coach that's here. Later coaches get no warning, so watch the road."
       </li>
       <li>
         <b>"Last until Sunday night. "</b>

@@ -26,7 +26,7 @@ pub view Piers() {
 }
 
 view Queue(waiting: Waiting, pier: Int) {
-  <div class="queue" class.warned={game.warned.has(pier)}>
+  <div class="queue" class.warned={game.warned.has(waiting.party)}>
     <Sign waiting={waiting}/>
     <Crowd party={waiting.party} pier={pier}/>
     <Tag party={waiting.party} pier={pier}/>
@@ -50,7 +50,7 @@ view Sign(waiting: Waiting) {
 view Tag(party: Party, pier: Int) {
   live today = game.current.harbor
   live ways = fleet.ways(@today.boats, @today.now, party.size).size
-  live is_warned = game.warned.has(pier)
+  live is_warned = game.warned.has(party)
 
   <p class="tag" id="tag-{pier}" class.stuck={@ways == 0}>
     if @is_warned {

@@ -44,12 +44,29 @@ p { flex: none; margin: 0; color: var(--paper); font: italic 1.1rem var(--font-h
 .due { width: 3.3rem; font-size: 0.82rem; font-weight: 700; text-align: center; }
 
 b {
+  position: relative;
   width: 2rem;
   border-radius: 4px;
   background: var(--ink);
   color: white;
   line-height: 1.55rem;
   text-align: center;
+}
+
+.warned { background: var(--alarm); }
+
+/* The sign hangs under the seat, so that marking a party moves nothing. */
+.alarm {
+  position: absolute;
+  z-index: 1;
+  top: calc(100% - 3px);
+  left: 50%;
+  display: flex;
+  padding: 2px 3px 3px;
+  border-radius: 0 0 6px 6px;
+  background: inherit;
+  font-size: 0.9rem;
+  translate: -50%;
 }
 
 @media (width < 360px) {

@@ -1,4 +1,5 @@
 // The road along the shore, where the next coaches show who's coming.
+import icons { Icon }
 import ./game
 import ./harbor { Party }
 
@@ -27,6 +28,19 @@ view Coach(due_at: Int, parties: [Party]) {
     <span class="due">
       if @seconds > 0 { "in {@seconds} s" } else { "here" }
     </span>
-    for party in parties { <b>"{party.size}"</b> }
+    for party in parties { <Seat party={party}/> }
   </div>
+}
+
+view Seat(party: Party) {
+  live is_warned = game.warned.has(party)
+
+  <b class.warned={@is_warned}>
+    "{party.size}"
+    if @is_warned {
+      <span class="alarm" role="img" aria-label="Stranded">
+        <Icon name={icons.triangle_alert}/>
+      </span>
+    }
+  </b>
 }

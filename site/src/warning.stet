@@ -1,59 +1,41 @@
-// What a proposed split would do to the other parties on the piers.
-import ./fleet { can_carry, has_pair }
-import ./harbor { Harbor, Split }
+// What a proposed split would do to the other parties that are waiting.
+import ./fleet { Pair, can_carry, has_pair }
+import ./harbor { Harbor, Party, Split }
 
-// Whether a party is waiting on this pier, and no two boats that are in could take it.
-pub fn is_stuck(harbor: Harbor, pier: Int) -> Bool {
-  claim result
-    == (harbor.party_on(pier) is some(party) and every a in 0..harbor.boats.size {
-      every b in 0..harbor.boats.size { not can_carry(harbor.boats, harbor.now, a, b, party.size) }
-    })
-
-  party = harbor.party_on(pier) else return false
-  not has_pair(harbor.boats, harbor.now, party.size)
+// Everybody who's waiting but the party on this pier, with the piers first and then the road.
+spec fn others(harbor: Harbor, pier: Int) -> [Party] {
+  (harbor.piers[..pier] + harbor.piers[pier + 1..]).filter_map(place => place?.party)
+    + harbor.road.filter(party => party.due_at <= harbor.now)
 }
 
-// The piers whose parties would have no pair once this split had sailed.
-pub fn stranded_by(harbor: Harbor, split: Split) -> List<Int> {
-  // A party is marked just when every pair that could take it has one of the split's boats.
-  claim if harbor.boats_for(split) is some(taken) {
-    every pier: Int {
-      result.has(pier)
-        == (pier != split.pier
-          and harbor.party_on(pier) is some(party)
-          and every a in 0..harbor.boats.size {
-            every b in 0..harbor.boats.size {
-              if can_carry(harbor.boats, harbor.now, a, b, party.size) {
-                a == taken.left or a == taken.right or b == taken.left or b == taken.right
-              }
-            }
-          })
+// Whether every pair that could take this party has one of these boats.
+spec fn depends_on(harbor: Harbor, party: Party, taken: Pair) -> Bool {
+  every a in 0..harbor.boats.size {
+    every b in 0..harbor.boats.size {
+      if can_carry(harbor.boats, harbor.now, a, b, party.size) {
+        a == taken.left or a == taken.right or b == taken.left or b == taken.right
+      }
     }
+  }
+}
+
+// The waiting parties that would have no pair once this split had sailed.
+pub fn stranded_by(harbor: Harbor, split: Split) -> List<Party> {
+  claim if harbor.boats_for(split) is some(taken) {
+    result == others(harbor, split.pier).filter(party => depends_on(harbor, party, taken))
   } else {
     result.is_empty()
   }
 
-  // Each is listed once, in the order of the piers.
-  claim result == range_list(0, harbor.piers.size).filter(pier => result.has(pier))
-
   // Trying the split on a copy means that the warning can't disagree with the launch.
   var after = copy harbor
-  if after.launch(split) is none { return [] }
-  stuck_piers(after)
-}
-
-fn stuck_piers(harbor: Harbor) -> List<Int> {
-  claim every pier: Int { result.has(pier) == is_stuck(harbor, pier) }
-  claim result == range_list(0, harbor.piers.size).filter(pier => is_stuck(harbor, pier))
-
-  var piers = List<Int>()
-  for pier in 0..harbor.piers.size {
-    invariant every other: Int {
-      piers.has(other) == (other < pier and is_stuck(harbor, other))
-    }
-
-    if is_stuck(harbor, pier) { piers.push(pier) }
+  taken = after.launch(split) else return []
+  prove after.piers == harbor.piers[..split.pier] + [none] + harbor.piers[split.pier + 1..]
+  waiting = after.waiting()
+  prove waiting == others(harbor, split.pier)
+  prove every party: Party {
+    has_pair(after.boats, after.now, party.size) == not depends_on(harbor, party, taken)
   }
 
-  piers
+  waiting.filter(party => not has_pair(after.boats, after.now, party.size))
 }

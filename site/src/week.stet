@@ -4,7 +4,7 @@ import ./fleet { Boat, can_carry, has_pair }
 import ./harbor { Harbor, Party, Split, advanced, out_of_patience }
 import ./primes { PartySize, Seats, next_seats }
 import ./timetable { Day, book_parties, trip_time }
-import ./warning { is_stuck, stranded_by }
+import ./warning { stranded_by }
 
 pub const max_stars = 5
 const first_fleet: List<Seats> = [3, 5, 7, 11, 13, 17, 19]
@@ -133,9 +133,8 @@ pub fn Week.launch(edit self, split: Split) -> Trip? {
 
   // The warning comes true: the parties that it marked are the ones that now have no pair.
   claim if result is not none {
-    every pier: Int {
-      stranded_by(before, split).has(pier) == is_stuck(@harbor, pier)
-    }
+    stranded_by(before, split)
+      == @harbor.waiting().filter(party => not has_pair(@harbor.boats, @harbor.now, party.size))
   }
 
   // The trip is blamed for just the waiting parties that had a pair before it, and have none now.
@@ -156,26 +155,14 @@ pub fn Week.launch(edit self, split: Split) -> Trip? {
 
   if @stage() != :open { return none }
   size = (try @harbor.party_on(split.pier)).size
-  marked = stranded_by(@harbor, split)
-  stranded = marked.count(pier => not is_stuck(@harbor, pier))
+  stranded =
+    stranded_by(@harbor, split).count(party => has_pair(@harbor.boats, @harbor.now, party.size))
   pair = try @harbor.launch(split)
-  prove every pier: Int { marked.has(pier) == is_stuck(@harbor, pier) }
-  proof blame_follows_warning(marked, before, @harbor)
   (left, right) = (@harbor.boats[pair.left].seats, @harbor.boats[pair.right].seats)
   trip = Trip { day: @day, size, small: min(left, right), large: max(left, right), stranded }
   @trips.push(trip)
   if @harbor.is_deserted() and @lost_today() == 0 { @stars = min(@stars + 1, max_stars) }
   trip
-}
-
-proof fn blame_follows_warning(marked: [Int], before: Harbor, after: Harbor) {
-  spec piers = range_list(0, before.piers.size)
-
-  require marked == piers.filter(pier => marked.has(pier))
-  require every pier: Int { marked.has(pier) == is_stuck(after, pier) }
-
-  claim marked.count(pier => not is_stuck(before, pier))
-    == piers.count(pier => is_stuck(after, pier) and not is_stuck(before, pier))
 }
 
 // Lets time pass, and returns the parties that gave up, each of which costs a star.
