@@ -52,6 +52,15 @@ test "ignoring the warning really does strand the party" {
   expect tab.texts(css(".tag")) == ["Still no pair", "1 way"]
 }
 
+test "a party that already has no pair is marked mildly, and the cut isn't blamed for it" {
+  tab = open_quick_tab()
+  key_in(tab, 0, 11)
+  key_to(tab, 2, 3)
+  expect advice_line(tab) == "20 = 3 + 17 fills two boats. The 18 still has no pair."
+  expect tab.texts(css(".warned.mild .size, .warned.mild .tag")) == ["18", "Still no pair"]
+  expect tab.count(css(".warned")) == 1
+}
+
 // The 20 needs 3 + 17 or 7 + 13, and the 14 needs 3 + 11 or both 7s.
 fn open_wednesday_with_two_sevens() -> BrowserTab {
   tab = open_quick_tab()
@@ -153,6 +162,16 @@ test "a party whose coach is here is marked, named and logged, but one that isn'
   tab.press_in(css("th button", showing: "Trip"), "enter")
   tab.press("enter")
   expect tab.texts(css("tbody td"))[..5] == ["28", "Friday", "36", "5 + 31", "1"]
+}
+
+test "the advice blames a cut for the party whose last pair it takes, and names the other apart" {
+  set_time_limit(5m)
+  tab = fill_fridays_piers([7, 3, 3], 5)
+  expect waiting(tab) == ["12", "24", "26", "36"]
+  key_to(tab, 1, 11)
+  expect advice_line(tab)
+    == "24 = 11 + 13 would leave the 32 without a pair. The 12 still has no pair."
+  expect tab.texts(css(".warned:not(.mild)")) == ["32"] and marked(tab) == [0, 4]
 }
 
 // Moves the cut along each waiting party, and compares the marks with those that a plain model
