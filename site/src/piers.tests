@@ -4,18 +4,18 @@ import ./player {
   point, slice, wait_for_party, waiting,
 }
 import ./primes { Seats }
-import ./warning { without }
+import ./warning { can_seat, without }
 
 with test_tabs
 
 // Places 0 to 3 are the piers, and the next four are the seats of the first coach.
-fn marked(tab: BrowserTab) -> List<Int> {
-  total = tab.count(css(".warned"))
+fn marked(tab: BrowserTab, mark: Str = ".warned") -> List<Int> {
+  total = tab.count(css(mark))
   if total == 0 { return [] }
-  piers = [0, 1, 2, 3].filter(pier => tab.count(css(".warned #party-{pier}")) == 1)
+  piers = [0, 1, 2, 3].filter(pier => tab.count(css("{mark} #party-{pier}")) == 1)
   if piers.size == total { return piers }
   seats = [4, 5, 6, 7].filter(
-    place => tab.count(css(".coach:first-of-type b.warned:nth-of-type({place - 3})")) == 1
+    place => tab.count(css(".coach:first-of-type b{mark}:nth-of-type({place - 3})")) == 1
   )
   expect piers.size + seats.size == total
   piers + seats
@@ -174,29 +174,51 @@ test "the advice blames a cut for the party whose last pair it takes, and names 
   expect tab.texts(css(".warned:not(.mild)")) == ["32"] and marked(tab) == [0, 4]
 }
 
-// Moves the cut along each waiting party, and compares the marks with those that a plain model
-// works out from the boats and parties that show. It returns the places that each cut marked.
-fn check_every_cut(tab: BrowserTab) -> List<List<Int>> {
+// The places that a cut marks in red, and in the milder color.
+data Marks { red: List<Int>, mild: List<Int> }
+
+// The sizes that the advice gives in its first sentence, after the sum, and in any second one.
+fn named(tab: BrowserTab) -> (List<Int>, List<Int>) {
+  (first, second) = advice_line(tab).cut('.')
+  (numbers_in(first)[3..], numbers_in(second else ""))
+}
+
+fn numbers_in(text: Str) -> List<Int> {
+  text.replace(",", "").split(' ').list().filter_map(word => word.to_int())
+}
+
+// Up to three parties are named, and more are counted.
+fn names(sizes: [Int], places: [Int]) -> List<Int> {
+  if places.size > 3 { [places.size] } else { places.map(place => sizes[place]) }
+}
+
+// Moves the cut along each party on a pier, and compares the marks and the advice with those that a
+// plain model works out from the boats and parties that show.
+fn check_every_cut(tab: BrowserTab) -> List<Marks> {
   var sizes = pier_sizes(tab)
   if tab.is_visible("here") {
     sizes += tab.texts(css(".coach:first-of-type b")).map(text => number(text))
   }
 
   free = boats_in(tab).map(text => number(text))
-  var seen = List<List<Int>>()
+  var seen = List<Marks>()
   for pier, size in sizes[..4] {
     for people in 1..size by 2 {
       if people == 1 { key_to(tab, pier, 1) } else { tab.press("right") }
-      rest = without(free, people, size - people)
-      expected = List.filled_by(sizes.size, place => place).filter(other => {
-        left = rest else return false
-        other != pier
-          and sizes[other] > 0
-          and left.all(seats => without(left, seats, sizes[other] - seats) is none)
-      })
+      left = without(free, people, size - people) else {
+        expect marked(tab) == []
+        continue
+      }
 
-      expect marked(tab) == expected
-      seen.push(expected)
+      expected = List
+        .filled_by(sizes.size, place => place)
+        .filter(other => other != pier and sizes[other] > 0 and not can_seat(left, sizes[other]))
+      red = expected.filter(other => can_seat(free, sizes[other]))
+      mild = expected.filter(other => not red.has(other))
+      expect marked(tab, mark: ".warned:not(.mild)") == red
+      expect marked(tab, mark: ".warned.mild") == mild
+      expect named(tab) == (names(sizes, red), names(sizes, mild))
+      seen.push(Marks { red, mild })
     }
   }
 
@@ -206,7 +228,7 @@ fn check_every_cut(tab: BrowserTab) -> List<List<Int>> {
 test "as each of Sunday's coaches comes, every cut marks what a plain model does" {
   set_time_limit(5m)
   tab = open_quick_tab()
-  var seen = List<List<Int>>()
+  var seen = List<Marks>()
   for move in play_days_on_time(tab, [5, 13, 19, 29, 37]) {
     wait_for_party(tab, move)
     if waiting(tab).size == 4 { seen += check_every_cut(tab) }
@@ -214,21 +236,27 @@ test "as each of Sunday's coaches comes, every cut marks what a plain model does
   }
 
   // The day has to be tight enough to try the warning.
-  expect [0, 1, 2, 3].all(pier => seen.any(piers => piers.has(pier)))
-  expect seen.any(piers => piers.size > 1)
+  expect [0, 1, 2, 3].all(pier => seen.any(marks => marks.red.has(pier)))
+  expect seen.any(marks => marks.red.size > 1)
 }
 
 test "while a coach waits for piers, every cut marks what a plain model does" {
   set_time_limit(5m)
   tab = open_quick_tab()
   moves = play_days_on_time(tab, [5, 13, 19, 29, 37])
-  var seen = List<List<Int>>()
-  for turn, move in moves[..3] {
-    key_in(tab, move.split.pier, move.split.cut)
-    if turn == 0 { wait(16.6s) }
+  key_in(tab, moves[0].split.pier, moves[0].split.cut)
+  wait(16.6s)
+  var seen = check_every_cut(tab)
+
+  // These careless cuts leave parties with no pair, on the piers and on the coach.
+  for (pier, people) in [(0, 5), (1, 5)] {
+    key_in(tab, pier, people)
     expect tab.is_visible("here")
     seen += check_every_cut(tab)
   }
 
-  expect [4, 5, 6].all(place => seen.any(places => places.has(place)))
+  expect [4, 5, 6].all(place => seen.any(marks => (marks.red + marks.mild).has(place)))
+  expect seen.any(marks => marks.red.any(place => place >= 4) and not marks.mild.is_empty())
+  expect seen.any(marks => marks.mild.any(place => place >= 4))
+  expect seen.any(marks => marks.mild.any(place => place < 4))
 }

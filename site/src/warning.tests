@@ -48,6 +48,10 @@ pub fn without(seats: [Int], first: Int, second: Int) -> List<Int>? {
   left
 }
 
+pub fn can_seat(free: [Int], size: Int) -> Bool {
+  free.any(seats => without(free, seats, size - seats) is not none)
+}
+
 test "the warning agrees with a plain model, move after move" (
   parties: List<(Choice, Choice)>,
   moves: List<(Choice, Choice)>,
@@ -64,7 +68,7 @@ test "the warning agrees with a plain model, move after move" (
     rest = without(free, split.cut, party.size - split.cut)
     expected = unserved.filter(other => {
       left = rest else return false
-      other != party and left.all(seats => without(left, seats, other.size - seats) is none)
+      other != party and not can_seat(left, other.size)
     })
 
     expect stranded_by(harbor, split) == expected
