@@ -8,7 +8,8 @@ the next group.
   pier with 1 to 4, move the cut with ← and →, and press Enter. P pauses, and M mutes.
 - **A pier ignores clicks and taps for half a second** after its party goes or a dialog closes, so
   the rest of a double click can't slice a party that you haven't seen.
-- **A party turns red** if your cut would leave it without a pair. The coaches show who's next.
+- **A party turns red** if your cut would take its last pair, and lilac if it has none already. The
+  advice, the plot and the logbook only blame a cut for the red ones. The coaches show who's next.
 - **A party is waiting from the moment that it's due,** so one whose coach is "here" is marked on
   that coach, with a sign. Its patience only starts on a pier.
 - **A week has six days,** each with a faster queue. Every evening the fleet gains the next prime,
@@ -31,13 +32,9 @@ It needs Node 22.15 or later, and the tests need Chromium too.
 
 ## Open questions
 
-1. **Does a split "leave without a pair" a party that already had none?** Here it does, so the
-   warning marks every other waiting party that would have no pair afterward. The tag tells the two
-   apart, as "Stranded" or "Still no pair", and the plot and logbook only blame a split for the
-   first kind. The warning could mark just that kind too.
-2. **Should a week in progress outlast a reload?** Here it doesn't, and the page doesn't ask first.
+1. **Should a week in progress outlast a reload?** Here it doesn't, and the page doesn't ask first.
    An untimed week can take a long while, and a phone may reload a tab that was put away.
-3. **Do phones need a layout of their own?** Upright, one shows just the next coach where a wide
+2. **Do phones need a layout of their own?** Upright, one shows just the next coach where a wide
    window shows three, and the logbook's boats are off to the side. Sideways, the fleet and the
    piers don't fit on the screen together.
 

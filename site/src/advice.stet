@@ -1,8 +1,8 @@
 // The line of advice above the piers.
 import ./cut
-import ./harbor { Harbor, Split }
+import ./harbor { Harbor, Party, Split }
 import ./pace { Pace }
-import ./warning
+import ./warning { Warning }
 
 pub fn line(today: Harbor, proposal: Split?, clock_pace: Pace) -> Text {
   if proposal is some(split) { return verdict(today, split) }
@@ -21,15 +21,33 @@ fn verdict(today: Harbor, split: Split) -> Text {
   (left, right) = cut.sides(today, party.size, split.cut)
   sum = "{party.size} = {left.people} + {right.people}"
   match [left, right].filter_map(side => side.problem()) {
-    [] => "{sum} {consequence(today, split)}"
+    [] => "{sum} {consequence(warning.of(today, split))}"
     [first, second] if first != second => "{sum} can't sail. {first} {second}"
     [first, ..] => "{sum} can't sail. {first}"
   }
 }
 
-fn consequence(today: Harbor, split: Split) -> Text {
-  parties = warning.stranded_by(today, split)
-  if parties.is_empty() { return "fills two boats, and strands nobody who's waiting." }
-  names = parties.map(party => "the {party.size}").join(" and ")
-  "would leave {names} without a pair."
+fn consequence(warned: Warning) -> Text {
+  if warned == Warning {} { return "fills two boats, and strands nobody who's waiting." }
+  blame: Text = if warned.stranded.is_empty() {
+    "fills two boats."
+  } else {
+    "would leave {names(warned.stranded, "the")} without a pair."
+  }
+
+  match warned.stuck.size {
+    0 => blame
+    1 => "{blame} {names(warned.stuck, "The")} still has no pair."
+    else => "{blame} {names(warned.stuck, "The")} still have no pair."
+  }
+}
+
+// `article` is "the", or "The" to begin a sentence.
+fn names(parties: [Party], article: Str) -> Text {
+  match parties.map(party => party.size) {
+    [only] => "{article} {only}"
+    [first, last] => "{article} {first} and the {last}"
+    [first, second, last] => "{article} {first}, the {second} and the {last}"
+    else => "{parties.size} parties"
+  }
 }

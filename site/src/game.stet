@@ -6,7 +6,7 @@ import ./pace
 import ./primes { Seats }
 import ./saved
 import ./sound
-import ./warning
+import ./warning { Warning }
 import ./week { Stage, Week }
 
 // A first week opens with parties of 24, 18 and 20, which can all sail in just one way.
@@ -40,10 +40,9 @@ pub live proposal: Split? = match @aim {
   else => none
 }
 
-// The parties that the warning marks.
-pub live warned: List<Party> = match @proposal {
-  some(split) => warning.stranded_by(@current.harbor, split)
-  none => []
+pub live warned: Warning = match @proposal {
+  some(split) => warning.of(@current.harbor, split)
+  none => Warning {}
 }
 
 pub fn aim_at(split: Split) {

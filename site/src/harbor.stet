@@ -1,5 +1,5 @@
 // One day at the harbor: parties come down the road, wait on the piers, and sail or give up.
-import ./fleet { Boat, Pair, can_carry, find_pair, owns_pair }
+import ./fleet { Boat, Pair, can_carry, find_pair, has_pair, owns_pair }
 import ./primes { PartySize }
 
 pub const pier_count = 4
@@ -59,6 +59,14 @@ pub fn Harbor.waiting(self) -> List<Party> {
 
 pub spec fn Harbor.parties_left(self) -> Int {
   @road.size + @piers.count(place => place is not none)
+}
+
+pub fn Harbor.has_pair_for(self, party: Party) -> Bool {
+  claim result == (any a in 0..@boats.size {
+    any b in 0..@boats.size { can_carry(@boats, @now, a, b, party.size) }
+  })
+
+  has_pair(@boats, @now, party.size)
 }
 
 // The boats that a split would send out, or none if they aren't both in.

@@ -15,7 +15,8 @@ pub view Pause() {
       </li>
       <li>
         <b>"Look before you slice. "</b>
-        "Any waiting party that your cut would leave without a pair turns red, on a pier or on a coach that's here. Later coaches get no warning, so watch the road."
+        "A party is waiting once it's on a pier, or its coach is here. If your cut would take its last pair, it turns red. "
+        "If it has no pair already, it turns lilac. Later coaches get no warning, so watch the road."
       </li>
       <li>
         <b>"Last until Sunday night. "</b>

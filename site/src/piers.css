@@ -98,6 +98,9 @@
 .tag.stuck { background: var(--ink); color: var(--paper); }
 .warned .tag, .warned .sign { background: var(--alarm); color: white; }
 .warned { border-radius: 10px; background: linear-gradient(transparent 10%, #ff5a3c80); }
+.mild .patience { stroke: var(--ink); }
+.mild .tag, .mild .sign { background: var(--mild); color: var(--ink); }
+.mild { background: linear-gradient(transparent 10%, color-mix(in srgb, var(--mild) 35%, transparent)); }
 
 @media (width < 700px) {
   .piers { padding-inline: 0.4rem; }

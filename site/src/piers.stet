@@ -5,6 +5,7 @@ import ./crowd { Boarding, Crowd }
 import ./fleet
 import ./game
 import ./harbor { Party, Waiting }
+import ./warning { Mark }
 
 pub view Piers() {
   <section class="piers" aria-label="Piers">
@@ -26,10 +27,12 @@ pub view Piers() {
 }
 
 view Queue(waiting: Waiting, pier: Int) {
-  <div class="queue" class.warned={game.warned.has(waiting.party)}>
+  live mark = game.warned.mark_on(waiting.party)
+
+  <div class="queue" class.warned={@mark is not none} class.mild={@mark == :stuck}>
     <Sign waiting={waiting}/>
     <Crowd party={waiting.party} pier={pier}/>
-    <Tag party={waiting.party} pier={pier}/>
+    <Tag party={waiting.party} pier={pier} mark={@mark}/>
   </div>
 }
 
@@ -47,19 +50,23 @@ view Sign(waiting: Waiting) {
 }
 
 // How many ways the party has to leave, or else the warning.
-view Tag(party: Party, pier: Int) {
+view Tag(party: Party, pier: Int, mark: Mark?) {
   live today = game.current.harbor
   live ways = fleet.ways(@today.boats, @today.now, party.size).size
-  live is_warned = game.warned.has(party)
 
   <p class="tag" id="tag-{pier}" class.stuck={@ways == 0}>
-    if @is_warned {
-      <Icon name={icons.triangle_alert}/>
-      if @ways == 0 { "Still no pair" } else { "Stranded" }
+    if mark is some(shown) {
+      <MarkIcon mark={shown}/>
+      {shown.tag}
     } else if @ways == 0 {
       "No pair in"
     } else {
       {@ways.with_noun("way", "ways")}
     }
   </p>
+}
+
+// The two marks differ in shape too, since a coach has no room for a tag.
+pub view MarkIcon(mark: Mark) {
+  <Icon name={if mark == :stranded { icons.triangle_alert } else { icons.circle_minus }}/>
 }

@@ -125,7 +125,8 @@ test "a cut that's held still marks parties as they arrive, until its own party 
   wait(2s)
   expect waiting(tab) == ["26", "34", "36"] and marked(tab) == [0, 1]
   expect tab.texts(css(".tag")) == ["Still no pair", "Stranded", "2 ways"]
-  expect advice_line(tab) == "36 = 7 + 29 would leave the 26 and the 34 without a pair."
+  expect advice_line(tab)
+    == "36 = 7 + 29 would leave the 34 without a pair. The 26 still has no pair."
   wait(2s)
   expect marked(tab) == [] and tab.texts(css(".tag")) == ["No pair in", "1 way"]
 }
@@ -249,14 +250,15 @@ test "while a coach waits for piers, every cut marks what a plain model does" {
   var seen = check_every_cut(tab)
 
   // These careless cuts leave parties with no pair, on the piers and on the coach.
-  for (pier, people) in [(0, 5), (1, 5)] {
+  for (pier, people) in [(0, 5), (2, 5)] {
     key_in(tab, pier, people)
     expect tab.is_visible("here")
     seen += check_every_cut(tab)
   }
 
   expect [4, 5, 6].all(place => seen.any(marks => (marks.red + marks.mild).has(place)))
-  expect seen.any(marks => marks.red.any(place => place >= 4) and not marks.mild.is_empty())
+  expect seen.any(marks => not marks.red.is_empty() and not marks.mild.is_empty())
+  expect seen.any(marks => marks.red.any(place => place >= 4))
   expect seen.any(marks => marks.mild.any(place => place >= 4))
   expect seen.any(marks => marks.mild.any(place => place < 4))
 }

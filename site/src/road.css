@@ -54,9 +54,10 @@ b {
 }
 
 .warned { background: var(--alarm); }
+.warned.mild { background: var(--mild); color: var(--ink); }
 
 /* The sign hangs under the seat, so that marking a party moves nothing. */
-.alarm {
+.mark {
   position: absolute;
   z-index: 1;
   top: calc(100% - 3px);

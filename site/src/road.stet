@@ -1,7 +1,7 @@
 // The road along the shore, where the next coaches show who's coming.
-import icons { Icon }
 import ./game
 import ./harbor { Party }
+import ./piers { MarkIcon }
 
 const coaches_shown = 3
 
@@ -33,14 +33,12 @@ view Coach(due_at: Int, parties: [Party]) {
 }
 
 view Seat(party: Party) {
-  live is_warned = game.warned.has(party)
+  live mark = game.warned.mark_on(party)
 
-  <b class.warned={@is_warned}>
+  <b class.warned={@mark is not none} class.mild={@mark == :stuck}>
     "{party.size}"
-    if @is_warned {
-      <span class="alarm" role="img" aria-label="Stranded">
-        <Icon name={icons.triangle_alert}/>
-      </span>
+    if @mark is some(mark) {
+      <span class="mark" role="img" aria-label={mark.tag}><MarkIcon mark={mark}/></span>
     }
   </b>
 }

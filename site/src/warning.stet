@@ -1,6 +1,22 @@
 // What a proposed split would do to the other parties that are waiting.
-import ./fleet { Pair, can_carry, has_pair }
+import ./fleet { Pair, can_carry }
 import ./harbor { Harbor, Party, Split }
+
+// A stranded party loses its last pair to the split, and a stuck one has none already.
+pub table Mark | tag: Str {
+  stranded     | "Stranded"
+  stuck        | "Still no pair"
+}
+
+pub data Warning { stranded: List<Party> = [], stuck: List<Party> = [] }
+
+pub fn Warning.mark_on(self, party: Party) -> Mark? {
+  claim (result == :stranded) == @stranded.has(party)
+  claim (result is none) == not (@stranded + @stuck).has(party)
+
+  if @stranded.has(party) { return :stranded }
+  if @stuck.has(party) { :stuck } else { none }
+}
 
 // Everybody who's waiting but the party on this pier, with the piers first and then the road.
 spec fn others(harbor: Harbor, pier: Int) -> [Party] {
@@ -20,22 +36,27 @@ spec fn depends_on(harbor: Harbor, party: Party, taken: Pair) -> Bool {
 }
 
 // The waiting parties that would have no pair once this split had sailed.
-pub fn stranded_by(harbor: Harbor, split: Split) -> List<Party> {
+pub fn of(harbor: Harbor, split: Split) -> Warning {
   claim if harbor.boats_for(split) is some(taken) {
-    result == others(harbor, split.pier).filter(party => depends_on(harbor, party, taken))
+    result.stranded == others(harbor, split.pier)
+        .filter(party => harbor.has_pair_for(party) and depends_on(harbor, party, taken))
+      and result.stuck == others(harbor, split.pier).filter(party => not harbor.has_pair_for(party))
   } else {
-    result.is_empty()
+    result == Warning {}
   }
 
   // Trying the split on a copy means that the warning can't disagree with the launch.
   var after = copy harbor
-  taken = after.launch(split) else return []
+  taken = after.launch(split) else return Warning {}
   prove after.piers == harbor.piers[..split.pier] + [none] + harbor.piers[split.pier + 1..]
   waiting = after.waiting()
   prove waiting == others(harbor, split.pier)
   prove every party: Party {
-    has_pair(after.boats, after.now, party.size) == not depends_on(harbor, party, taken)
+    after.has_pair_for(party) == not depends_on(harbor, party, taken)
   }
 
-  waiting.filter(party => not has_pair(after.boats, after.now, party.size))
+  Warning {
+    stranded: waiting.filter(party => harbor.has_pair_for(party) and not after.has_pair_for(party)),
+    stuck: waiting.filter(party => not harbor.has_pair_for(party)),
+  }
 }

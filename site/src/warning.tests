@@ -2,40 +2,42 @@ import ./harbor { harbor_of, three_waiting }
 import ./primes { PartySize, Seats }
 
 // A party's id is its place in the order of arrival.
-fn marked(harbor: Harbor, split: Split) -> List<Int> {
-  stranded_by(harbor, split).map(party => party.id)
+fn stranded_by(harbor: Harbor, split: Split) -> List<Int> {
+  warned = of(harbor, split)
+  expect warned.stuck == []
+  warned.stranded.map(party => party.id)
 }
 
 // The 18 needs 5 + 13 or 7 + 11, and the 20 needs 3 + 17 or 7 + 13.
 test "of the three ways to split 24, two strand somebody" {
-  expect marked(three_waiting(), Split { pier: 0, cut: each(11, 13) }) == [1]
-  expect marked(three_waiting(), Split { pier: 0, cut: each(7, 17) }) == [2]
-  expect marked(three_waiting(), Split { pier: 0, cut: each(5, 19) }) == []
+  expect stranded_by(three_waiting(), Split { pier: 0, cut: each(11, 13) }) == [1]
+  expect stranded_by(three_waiting(), Split { pier: 0, cut: each(7, 17) }) == [2]
+  expect stranded_by(three_waiting(), Split { pier: 0, cut: each(5, 19) }) == []
 }
 
 test "every other party of the same size is marked, but not the one that leaves" {
   harbor = harbor_of([3, 5], [(8, 0), (8, 0), (8, 0)])
-  expect marked(harbor, Split { pier: 1, cut: 3 }) == [0, 2]
+  expect stranded_by(harbor, Split { pier: 1, cut: 3 }) == [0, 2]
 }
 
 test "a twin keeps a party from being stranded" {
   harbor = harbor_of([3, 3, 5, 7], [(8, 0), (10, 0), (6, 0)])
-  expect marked(harbor, Split { pier: 0, cut: 3 }) == [2]
+  expect stranded_by(harbor, Split { pier: 0, cut: 3 }) == [2]
 }
 
-test "a party that already has no pair is marked too, unless the split can't sail" {
+test "a party that already has no pair is marked apart, unless the split can't sail" {
   var harbor = three_waiting()
   _ = harbor.launch(Split { pier: 0, cut: 11 })
-  expect marked(harbor, Split { pier: 2, cut: 3 }) == [1]
-  expect marked(harbor, Split { pier: 2, cut: 7 }) == []
+  expect of(harbor, Split { pier: 2, cut: 3 }) == Warning { stuck: harbor.waiting()[..1] }
+  expect of(harbor, Split { pier: 2, cut: 7 }) == Warning {}
 }
 
 test "a party on the road is marked from the moment that it's due, after those on the piers" {
   var harbor = harbor_of([3, 5], [(8, 0), (8, 0), (8, 0), (8, 0), (8, 1000), (8, 1001)])
   _ = harbor.advance(999)
-  expect marked(harbor, Split { pier: 1, cut: 3 }) == [0, 2, 3]
+  expect stranded_by(harbor, Split { pier: 1, cut: 3 }) == [0, 2, 3]
   _ = harbor.advance(1)
-  expect marked(harbor, Split { pier: 1, cut: 3 }) == [0, 2, 3, 4]
+  expect stranded_by(harbor, Split { pier: 1, cut: 3 }) == [0, 2, 3, 4]
 }
 
 type Choice = Int where 0 <= it < 8
@@ -71,7 +73,11 @@ test "the warning agrees with a plain model, move after move" (
       other != party and not can_seat(left, other.size)
     })
 
-    expect stranded_by(harbor, split) == expected
+    expect of(harbor, split) == Warning {
+      stranded: expected.filter(other => can_seat(free, other.size)),
+      stuck: expected.filter(other => not can_seat(free, other.size)),
+    }
+
     expect (harbor.launch(split) is none) == (rest is none)
     free = rest else continue
     unserved.retain(other => other != party)

@@ -1,10 +1,10 @@
 // A whole game: six days at the harbor, with a fleet that grows each evening.
 import random { Rng }
-import ./fleet { Boat, can_carry, has_pair }
+import ./fleet { Boat, can_carry }
 import ./harbor { Harbor, Party, Split, advanced, out_of_patience }
 import ./primes { PartySize, Seats, next_seats }
 import ./timetable { Day, book_parties, trip_time }
-import ./warning { stranded_by }
+import ./warning
 
 pub const max_stars = 5
 const first_fleet: List<Seats> = [3, 5, 7, 11, 13, 17, 19]
@@ -133,16 +133,16 @@ pub fn Week.launch(edit self, split: Split) -> Trip? {
 
   // The warning comes true: the parties that it marked are the ones that now have no pair.
   claim if result is not none {
-    stranded_by(before, split)
-      == @harbor.waiting().filter(party => not has_pair(@harbor.boats, @harbor.now, party.size))
+    every party: Party {
+      (warning.of(before, split).mark_on(party) is not none)
+        == (@harbor.waiting().has(party) and not @harbor.has_pair_for(party))
+    }
   }
 
   // The trip is blamed for just the waiting parties that had a pair before it, and have none now.
   claim if result is some(trip) {
-    trip.stranded == @harbor.waiting().count(party => {
-      has_pair(before.boats, before.now, party.size)
-        and not has_pair(@harbor.boats, @harbor.now, party.size)
-    })
+    trip.stranded == @harbor.waiting()
+      .count(party => before.has_pair_for(party) and not @harbor.has_pair_for(party))
   }
 
   claim if result is not none and @harbor.is_deserted() and @losses.all(loss => loss.day != @day) {
@@ -155,8 +155,7 @@ pub fn Week.launch(edit self, split: Split) -> Trip? {
 
   if @stage() != :open { return none }
   size = (try @harbor.party_on(split.pier)).size
-  stranded =
-    stranded_by(@harbor, split).count(party => has_pair(@harbor.boats, @harbor.now, party.size))
+  stranded = warning.of(@harbor, split).stranded.size
   pair = try @harbor.launch(split)
   (left, right) = (@harbor.boats[pair.left].seats, @harbor.boats[pair.right].seats)
   trip = Trip { day: @day, size, small: min(left, right), large: max(left, right), stranded }

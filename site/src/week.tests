@@ -11,7 +11,7 @@ fn take_turn(edit week: Week) {
   }
 
   splits.retain(split => week.harbor.boats_for(split) is not none)
-  match splits.min_by(split => stranded_by(week.harbor, split).size) {
+  match splits.min_by(split => warning.of(week.harbor, split).stranded.size) {
     some(split) => _ = week.launch(split)
     none => _ = week.advance(1000)
   }
