@@ -47,3 +47,11 @@ test "Escape calls off a drag" {
   tab.pointer_up()
   expect waiting(tab) == ["24", "18", "20"]
 }
+
+test "M mutes on the pause screen" {
+  tab = open_tab("/")
+  tab.press("p")
+  tab.press("m")
+  tab.click("Back to the lake")
+  expect tab.is_visible("Unmute")
+}
