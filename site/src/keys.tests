@@ -1,5 +1,5 @@
 import test_tabs { css, open_tab }
-import ./player { party, point, waiting }
+import ./player { lose_first_tuesday, open_quick_tab, party, play_first_tuesday, point, waiting }
 
 with test_tabs
 
@@ -48,10 +48,34 @@ test "Escape calls off a drag" {
   expect waiting(tab) == ["24", "18", "20"]
 }
 
-test "M mutes on the pause screen" {
-  tab = open_tab("/")
-  tab.press("p")
+type Screen = lake | pause | boatyard | results
+
+test "M mutes and unmutes on every screen, wherever the focus is" {
+  set_time_limit(2m)
+  screen = each(Screen.all)
+  tab = open_quick_tab()
+  match screen {
+    :lake => {}
+    :pause => tab.press("p")
+    :boatyard => play_first_tuesday(tab)
+    :results => lose_first_tuesday(tab)
+  }
+
   tab.press("m")
+  expect tab.stored(:local, "muted") == "false"
+  tab.click(css(if screen == :lake { ".advice" } else { "h2" }))
+  tab.press("m")
+  expect tab.stored(:local, "muted") == "true"
+}
+
+test "no other key reaches the game from a dialog" {
+  set_time_limit(2m)
+  tab = open_quick_tab()
+  tab.press("p")
+  tab.press("1")
+  expect tab.count(css(".blade")) == 0
   tab.click("Back to the lake")
-  expect tab.is_visible("Unmute")
+  play_first_tuesday(tab)
+  tab.press("p")
+  expect tab.count(css(".boatyard")) == 1 and tab.count(css(".pause")) == 0
 }
