@@ -5,7 +5,8 @@ so that it exactly fills two boats. Those are then away for 30 seconds, so a car
 the next group.
 
 - **To slice,** point along a party and click, or slide a finger and lift it. With the keys, pick a
-  pier with 1 to 4, move the cut with ← and →, and press Enter. P pauses, and M mutes.
+  pier with 1 to 4, move the cut with ← and →, and press Enter. P pauses. M mutes, even on the
+  pause screen and in the boatyard.
 - **A pier ignores clicks and taps for half a second** after its party goes or a dialog closes, so
   the rest of a double click can't slice a party that you haven't seen.
 - **A party turns red** if your cut would take its last pair, and lilac if it has none already. The

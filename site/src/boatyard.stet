@@ -2,6 +2,7 @@
 import widgets/dialog
 import ./banner { Stars }
 import ./game
+import ./keys
 import ./lake { Sailboat }
 import ./primes { Seats }
 import ./timetable { Day }
@@ -13,7 +14,7 @@ pub view Boatyard(tomorrow: Day) {
   live new_boat = game.current.next_boat()
 
   // The week can't go on without a twin, so there's nothing to close this onto.
-  <dialog.AlertDialog class="boatyard" aria-label="Boatyard" on.close={}>
+  <dialog.AlertDialog class="boatyard" aria-label="Boatyard" on.close={} on.keydown={keys.press_in_dialog(event)}>
     <header>
       <h2>"{game.current.day.title} is done"</h2>
       <Stars/>

@@ -27,3 +27,8 @@ pub fn press(event: KeyEvent) {
     :mute => saved.toggle_muted()
   }
 }
+
+// A key that's pressed in a dialog never reaches the page, and only muting makes sense there.
+pub fn press_in_dialog(event: KeyEvent) {
+  if @listener.press(event, commands) == :mute { saved.toggle_muted() }
+}
