@@ -1,11 +1,7 @@
 import test_tabs { BrowserTab, becomes_true, css, open_tab, wait }
-import ./player { advice_line, key_in, open_quick_tab, play_days_on_time, point, stars, waiting }
+import ./player { advice_line, key_in, open_quick_tab, patience, play_days_on_time, point, stars, waiting }
 
 with test_tabs
-
-fn patience(tab: BrowserTab, pier: Int) -> Text {
-  tab.name_of(css(".queue:has(#party-{pier}) .sign svg"))
-}
 
 test "the clock starts with the first slice, and runs down the rings and the coach" {
   tab = open_tab("/")

@@ -1,6 +1,6 @@
 import test_tabs { BrowserTab, css, open_tab, wait }
 import ./player {
-  advice_line, boats_in, key_in, key_to, number, open_quick_tab, pier_sizes, play_days_on_time,
+  advice_line, boats_in, key_in, key_to, number, open_quick_tab, patience, pier_sizes, play_days_on_time,
   point, slice, wait_for_party, waiting,
 }
 import ./primes { Seats }
@@ -154,7 +154,7 @@ test "a party whose coach is here is marked, named and logged, but one that isn'
   expect tab.texts(css(".coach:first-of-type .warned")) == ["34"]
   expect tab.name_of(css(".coach .warned [role=img]")) == "Stranded"
   tab.press("enter")
-  expect tab.name_of(css(".queue:has(#party-3) .sign svg")) == "Gives up in 26 s"
+  expect patience(tab, 3) == "Gives up in 26 s"
 
   // Nobody else is served, so this is the week's last trip.
   wait(1m)

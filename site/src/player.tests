@@ -47,6 +47,10 @@ pub fn number(text: Str) -> Int { text.to_int() else panic("that isn't a number"
 pub fn stars(tab: BrowserTab) -> Text { tab.name_of(css("header .stars")) }
 pub fn boats_in(tab: BrowserTab) -> List<Text> { tab.texts(css(".boat.moored text")) }
 
+pub fn patience(tab: BrowserTab, pier: Int) -> Text {
+  tab.attribute(css(".queue:has(#party-{pier}) .sign svg"), "aria-label") else ""
+}
+
 // The sizes on the piers, where 0 stands for an empty one.
 pub fn pier_sizes(tab: BrowserTab) -> List<Int> {
   List.filled_by(4, pier => {
