@@ -11,6 +11,12 @@ pub table Pace | speed: Size {
   hurried      | 6
 }
 
+// A hidden tab gets no frames, so a longer gap between two counts as this many milliseconds.
+pub const longest_frame = 250
+
+// How far the clock can move in one frame.
+pub type Step = Int where 0 <= it <= longest_frame * Pace.hurried.speed
+
 spec fn is_playable(today: Harbor) -> Bool {
   any pier in 0..today.piers.size {
     today.party_on(pier) is some(party) and has_pair(today.boats, today.now, party.size)
@@ -98,6 +104,11 @@ proof fn shows_change(today: Harbor, elapsed: Size, until: Int) {
 // When a pier's party gives up, or when the next party is due if the pier is free.
 fn pier_changes_at(today: Harbor, place: Waiting?) -> Int? {
   if place is some(waiting) { waiting.gives_up_at } else { today.road.first()?.due_at }
+}
+
+// Whether this much time can pass with no party taking a pier or giving up.
+pub fn is_lull(today: Harbor, elapsed: Size) -> Bool {
+  today.piers.all(place => not (pier_changes_at(today, place) is some(at) and at <= today.now + elapsed))
 }
 
 // The first time, up to a limit, that a boat returns, or a party takes a pier or gives up.
