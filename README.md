@@ -21,7 +21,16 @@ the next group.
 - **The week ends** with a plot of the splits that you used, among all those that your fleet allows.
   Point at one to trace its boats, or Tab into the plot and use ← and →.
 
-The browser keeps your best score and your settings. A reload starts a new week.
+The browser keeps your best score, your settings and, from its first slice, the week that you're in.
+
+- **A week outlasts a reload or a closed tab,** with the same parties to come. It's saved at each
+  slice, loss and arrival, and each second, so the clock goes back by less than one. It comes back
+  paused if the day's clock had started, and an evening comes back as that evening.
+- **A new week opens** if the kept one has ended, was abandoned, can't be read or breaks the rules.
+- **If storage is full,** a notice says so once, and play goes on. A reload then finds the last save
+  that worked.
+- **Two tabs play separately,** and the last to save is kept. Ending or abandoning a week in one
+  doesn't erase a different week that the other has saved since.
 
 The page is written in Stet, whose pages are experimental, and has only been tried in Chromium.
 It needs Node 22.15 or later, and the tests need Chromium too.
@@ -33,9 +42,7 @@ It needs Node 22.15 or later, and the tests need Chromium too.
 
 ## Open questions
 
-1. **Should a week in progress outlast a reload?** Here it doesn't, and the page doesn't ask first.
-   An untimed week can take a long while, and a phone may reload a tab that was put away.
-2. **Do phones need a layout of their own?** Upright, one shows just the next coach where a wide
+1. **Do phones need a layout of their own?** Upright, one shows just the next coach where a wide
    window shows three, and the logbook's boats are off to the side. Sideways, the fleet and the
    piers don't fit on the screen together.
 

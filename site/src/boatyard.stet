@@ -14,7 +14,12 @@ pub view Boatyard(tomorrow: Day) {
   live new_boat = game.current.next_boat()
 
   // The week can't go on without a twin, so there's nothing to close this onto.
-  <dialog.AlertDialog class="boatyard" aria-label="Boatyard" on.close={} on.keydown={keys.press_in_dialog(event)}>
+  <dialog.AlertDialog
+    class="boatyard"
+    aria-label="Boatyard"
+    on.close={}
+    on.keydown={keys.press_in_dialog(event)}
+  >
     <header>
       <h2>"{game.current.day.title} is done"</h2>
       <Stars/>

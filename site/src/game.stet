@@ -2,12 +2,13 @@
 import widgets/toasts
 import ./cut
 import ./harbor { Party, Split, pier_count }
-import ./pace
+import ./journal { Logged }
+import ./pace { Step, longest_frame }
 import ./primes { Seats }
 import ./saved
 import ./sound
 import ./warning { Warning }
-import ./week { Stage, Week }
+import ./week { Stage }
 
 // A first week opens with parties of 24, 18 and 20, which can all sail in just one way.
 const first_seed = 2096
@@ -15,8 +16,11 @@ const first_seed = 2096
 data Aim { party_id: Int, split: Split }
 pub data Departure { party: Party, split: Split }
 
-pub var current = if saved.best == 0 { Week(first_seed) } else { random_week() }
-pub var is_paused = false
+var logged = kept_week() else if saved.best == 0 { Logged(first_seed) } else { random_week() }
+pub live current = @logged.week
+
+// A week that comes back in the middle of a day waits for the player.
+pub var is_paused = @logged.week.stage() == :open and @logged.week.harbor.has_launched()
 pub var departures: List<Departure> = []
 var aim: Aim? = none
 
@@ -68,13 +72,14 @@ pub fn stop_aiming(pier: Int) {
 // Returns false if the split can't sail.
 pub fn slice(split: Split) -> Bool {
   party = @current.harbor.party_on(split.pier) else return false
-  trip = @current.launch(split) else return false
+  trip = @logged.launch(split) else return false
   sound.cast_off(trip)
   see_off(Departure { party, split })
   give_time_to_see([split.pier])
 
   // A party that's due takes the free pier, even if the clock is still.
   pass_time(0)
+  keep_week()
   true
 }
 
@@ -108,17 +113,32 @@ pub fn resume() {
 }
 
 pub fn open_next_day(twin: Seats) {
-  @current.open_next_day(twin)
+  @logged.open_next_day(twin)
+  keep_week()
   resume()
 }
 
 pub fn start_over() {
-  @current = random_week()
+  if @logged.is_under_way() { saved.forget_week(@logged.journal) }
+  @logged = random_week()
   @departures = []
   resume()
 }
 
-fn random_week() -> Week { Week(Random.below(1_000_000_000)) }
+fn random_week() -> Logged { Logged(Random.below(1_000_000_000)) }
+
+fn kept_week() -> Logged? {
+  kept = try journal.replay(try saved.kept_week())
+  if kept.is_under_way() { kept } else { none }
+}
+
+fn keep_week() {
+  if @logged.is_under_way() {
+    saved.keep_week(@logged.journal)
+  } else {
+    saved.forget_week(@logged.journal)
+  }
+}
 
 // This doesn't wait for the results to show, since the player may not.
 task keep_score {
@@ -133,10 +153,8 @@ task keep_time {
   var last_frame = await next_frame()
   loop {
     now = await next_frame()
-
-    // A hidden tab gets no frames, so a long gap counts as a short one.
-    frame = (now - last_frame).clamp(0, 250)
-    pass_time(pace.step(@current.harbor, saved.is_untimed, frame))
+    frame = (now - last_frame).clamp(0, longest_frame)
+    pass_time(Step(pace.step(@current.harbor, saved.is_untimed, frame)))
     last_frame = now
   }
 }
@@ -145,12 +163,16 @@ pub fn next_frame() -> Int {
   (await Window.next_frame()).round().to_int() else panic("a frame's time is a number")
 }
 
-fn pass_time(elapsed: Size) {
-  places = @current.harbor.piers
-  for party in @current.advance(elapsed) {
-    pier = places.find_where(place => place?.party == party) else panic("it was on a pier")
+fn pass_time(elapsed: Step) {
+  before = @current.harbor
+  for party in @logged.advance(elapsed) {
+    pier = before.piers.find_where(place => place?.party == party) else panic("it was on a pier")
     give_time_to_see([pier])
     sound.give_up()
     toasts.show("The party of {party.size} gave up. You lose a star.", kind: :warning)
   }
+
+  // Saving every frame would be wasteful, so a reload may set the clock back by under a second.
+  is_new_second = @current.harbor.now / 1000 != before.now / 1000
+  if is_new_second or @current.harbor.piers != before.piers or @clock_pace == :still { keep_week() }
 }

@@ -1,5 +1,7 @@
 import test_tabs { BrowserTab, becomes_true, css, open_tab, wait }
-import ./player { advice_line, key_in, open_quick_tab, patience, play_days_on_time, point, stars, waiting }
+import ./player {
+  advice_line, key_in, open_quick_tab, patience, play_days_on_time, point, stars, waiting,
+}
 
 with test_tabs
 

@@ -108,7 +108,9 @@ fn pier_changes_at(today: Harbor, place: Waiting?) -> Int? {
 
 // Whether this much time can pass with no party taking a pier or giving up.
 pub fn is_lull(today: Harbor, elapsed: Size) -> Bool {
-  today.piers.all(place => not (pier_changes_at(today, place) is some(at) and at <= today.now + elapsed))
+  today.piers.all(
+    place => not (pier_changes_at(today, place) is some(at) and at <= today.now + elapsed)
+  )
 }
 
 // The first time, up to a limit, that a boat returns, or a party takes a pier or gives up.

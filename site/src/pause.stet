@@ -6,7 +6,12 @@ import ./keys
 import ./timetable { trip_time }
 
 pub view Pause() {
-  <dialog.Dialog class="pause" aria-label="Paused" on.close={game.resume()} on.keydown={keys.press_in_dialog(event)}>
+  <dialog.Dialog
+    class="pause"
+    aria-label="Paused"
+    on.close={game.resume()}
+    on.keydown={keys.press_in_dialog(event)}
+  >
     <h2>"Harbor rules"</h2>
     <ul>
       <li>

@@ -1,7 +1,7 @@
 import test_tabs { BrowserTab, css, open_tab, wait }
 import ./player {
-  advice_line, boats_in, key_in, key_to, number, open_quick_tab, patience, pier_sizes, play_days_on_time,
-  point, slice, wait_for_party, waiting,
+  advice_line, boats_in, key_in, key_to, number, open_quick_tab, patience, pier_sizes,
+  play_days_on_time, point, slice, wait_for_party, waiting,
 }
 import ./primes { Seats }
 import ./warning { can_seat, without }

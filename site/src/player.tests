@@ -44,7 +44,7 @@ pub fn key_in(tab: BrowserTab, pier: Int, people: Int) {
 }
 
 pub fn number(text: Str) -> Int { text.to_int() else panic("that isn't a number") }
-pub fn stars(tab: BrowserTab) -> Text { tab.name_of(css("header .stars")) }
+pub fn stars(tab: BrowserTab) -> Text { tab.name_of(css(".score .stars")) }
 pub fn boats_in(tab: BrowserTab) -> List<Text> { tab.texts(css(".boat.moored text")) }
 
 pub fn patience(tab: BrowserTab, pier: Int) -> Text {

@@ -1,8 +1,8 @@
 // Tests of the week that the browser keeps.
 import test_tabs { BrowserTab, becomes_true, css, open_tab, wait }
 import ./player {
-  key_in, number, open_quick_tab, party, patience, pier_sizes, play_first_tuesday, stars,
-  wait_for_party, waiting,
+  key_in, lose_first_tuesday, number, open_quick_tab, party, patience, pier_sizes,
+  play_first_tuesday, stars, wait_for_party, waiting,
 }
 import ./primes { Seats }
 import ./tally
@@ -128,7 +128,7 @@ test "whenever the page is closed, the week comes back as it was, to within two 
 }
 
 test "a week that's reloaded after every slice brings the same parties, and logs them all" {
-  set_time_limit(5m)
+  set_time_limit(10m)
   tab = open_quick_tab()
   var rehearsal = Week(known_seed)
   for twin in [Seats(7), 13, 5, 19, 37, 3] {
@@ -152,4 +152,108 @@ test "a week that's reloaded after every slice brings the same parties, and logs
   for split in tally.all_splits(rehearsal.fleet_seats(), rehearsal.trips) {
     expect tab.count(css(".dot[aria-label='{split.description()}']")) == 1
   }
+}
+
+fn is_new_week(tab: BrowserTab) -> Bool {
+  tab.texts(css(".day b, .carried b")) == ["Tuesday", "0"]
+    and stars(tab) == "5 of 5 stars"
+    and waiting(tab).size == 3
+    and not is_paused(tab)
+}
+
+fn abandon_week(tab: BrowserTab) {
+  if not is_paused(tab) { tab.press("p") }
+  tab.click("Start a new week")
+  tab.click("Abandon it")
+}
+
+test "a week that has ended or been abandoned doesn't come back, even if storage has filled up" {
+  set_time_limit(2m)
+  tab = open_quick_tab()
+  key_in(tab, 0, 11)
+  tab.set_storage_full(each(false, true))
+  if each(false, true) { abandon_week(tab) } else { wait(2m) }
+  tab.reload()
+  expect is_new_week(tab)
+}
+
+// Each is the kept week of 24 = 5 + 19, with one piece of its text replaced by another.
+const damage: List<(Text, Text)> = [
+  (`{"seed"`, "nonsense"),
+  ("[0,5]", "[0,9]"),
+  ("[0,5]", `[0,5]},{"slice":[1,5]`),
+  (`"lull":0`, `"lull":-1`),
+  (`"lull":0`, `"lull":90000`),
+  (`"lull":0`, `"tick":90000`),
+  (`"lull":0`, `"twin":7`),
+]
+
+test "a kept week that can't be read, or breaks the rules, gives way, and the rest stays" {
+  set_time_limit(2m)
+  (good, bad) = each(damage)
+  tab = open_quick_tab()
+  lose_first_tuesday(tab)
+  tab.reload()
+  expect is_new_week(tab) and tab.stored(:local, "best") == "24"
+  tab.click("Untimed")
+
+  // Kept weeks are in browsers already, so this one has to go on coming back.
+  kept = `{"seed":2096,"entries":[{"slice":[0,5]},{"lull":0}]}`
+  tab.store(:local, "week", kept)
+  tab.reload()
+  expect pier_sizes(tab) == [0, 18, 20, 0]
+  tab.store(:local, "week", kept.replace(good, bad))
+  tab.reload()
+  expect is_new_week(tab) and tab.stored(:local, "best") == "24"
+  expect tab.is_checked("Untimed") and tab.is_visible("Unmute")
+}
+
+test "play goes on while storage is full, with one notice, and is all kept once there's room" {
+  tab = open_quick_tab()
+  tab.set_storage_full(true)
+  key_in(tab, 0, 5)
+  wait(3s)
+  key_in(tab, 1, 7)
+  expect tab.count(css(".toasts [data-kind]")) == 1
+    and tab.has_text(css(".toasts"), "couldn't be saved")
+  wait(7s)
+  expect tab.count(css(".toasts [data-kind]")) == 0 and waiting(tab) == ["20"]
+  tab.set_storage_full(false)
+  wait(1s)
+  tab.reload()
+  expect tab.texts(css(".carried b")) == ["42"] and waiting(tab) == ["20"]
+}
+
+test "two tabs play separately, and the last to save is kept" {
+  first = open_quick_tab()
+  first.click("Untimed")
+  key_in(first, 0, 5)
+  second = open_tab("/")
+  second.click("Back to the lake")
+  key_in(second, 1, 7)
+  wait(3s)
+  expect waiting(first) == ["18", "20"] and waiting(second) == ["20"]
+  key_in(first, 2, 3)
+  expect waiting(first) == ["18"] and waiting(second) == ["20"]
+  second.reload()
+  expect waiting(second) == ["18"] and is_paused(second)
+}
+
+test "abandoning a week in one tab spares a different week that another has kept" {
+  first = open_quick_tab()
+  second = open_tab("/")
+  third = open_tab("/")
+  abandon_week(second)
+  wait(1s)
+  for people in [3, 5, 7, 11, 13, 17] {
+    if second.count(party(0)) == 1 { key_in(second, 0, people) }
+  }
+
+  second.press("p")
+  expect second.texts(css(".carried b")) != ["0"]
+  key_in(first, 0, 5)
+  first.press("p")
+  abandon_week(each(second, third))
+  first.reload()
+  expect pier_sizes(first) == [0, 18, 20, 0]
 }

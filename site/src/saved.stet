@@ -1,5 +1,8 @@
 // What the browser remembers between visits.
+import json
 import storage
+import widgets/toasts
+import ./journal { Journal }
 
 live best_slot = storage.slot("best", 0)
 live untimed_slot = storage.slot("untimed", false)
@@ -13,3 +16,25 @@ pub live is_muted = @muted_slot.value
 pub fn record_score(carried: Int) { @best_slot.change(it => it = max(it, carried)) }
 pub fn set_untimed(is_on: Bool) { @untimed_slot.set(is_on) }
 pub fn toggle_muted() { @muted_slot.set(not @is_muted) }
+
+// The week isn't in a slot, since each tab plays its own, and doesn't follow what another saves.
+const week_key = "week"
+
+var is_week_refused = false
+
+pub fn kept_week() -> Journal? { json.try_decode<Journal>(try Storage.get(:local, week_key)) }
+
+// A week is saved every second, so the player only hears of the first failure in a row.
+pub fn keep_week(kept: Journal) {
+  is_stored = Storage.set(:local, week_key, json.encode(kept))
+  if not is_stored and not @is_week_refused {
+    toasts.show("This week couldn't be saved, so a reload would set it back.", kind: :warning)
+  }
+
+  @is_week_refused = not is_stored
+}
+
+// This spares a different week that another tab has kept since.
+pub fn forget_week(ended: Journal) {
+  if kept_week()?.seed == ended.seed { _ = Storage.set(:local, week_key, none) }
+}
