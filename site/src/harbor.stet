@@ -194,6 +194,19 @@ pub fn Harbor.advance(edit self, elapsed: Size) -> List<Party> {
   lost
 }
 
+// Lets time pass only if no party would take a pier or give up, and returns whether it did.
+pub fn Harbor.idle(edit self, elapsed: Size) -> Bool {
+  claim if result {
+    self == advanced(old self, elapsed) and out_of_patience(old @piers, @now).is_empty()
+  }
+
+  until = @now + elapsed
+  if @piers.any(place => place is some(waiting) and waiting.gives_up_at <= until) { return false }
+  if @piers.has(none) and @road.first() is some(next) and next.due_at <= until { return false }
+  @now = until
+  true
+}
+
 // What the harbor becomes, for claims, which can't call a method that edits.
 pub fn advanced(take today: Harbor, elapsed: Size) -> Harbor {
   _ = today.advance(elapsed)

@@ -1,13 +1,13 @@
 // What's kept of a week: its seed, and all that has happened in it. Playing that again brings the
 // week back, so a journal that has been tampered with can't hold a week that the rules don't allow.
 import json { Json }
-import ./harbor { Party, Split }
+import ./harbor { Party, Split, advanced, out_of_patience }
 import ./pace { Step }
 import ./primes { Seats }
 import ./week { Trip, Week }
 
-// A `tick` is a step of the clock in which a party takes a pier or gives up, and a `lull` is all
-// the steps between. Both are in milliseconds.
+// A `tick` is a step of the clock in which a party takes a pier or gives up, and a `lull` stands
+// for all the steps between two entries. Both are in milliseconds.
 pub type Entry = slice(pier: Int, cut: Int) | tick(Step) | lull(u32) | twin(Int)
 
 pub data Journal { seed: Int, entries: List<Entry> }
@@ -21,10 +21,7 @@ fn after(take played: Week, entry: Entry) -> Week? {
       if is_stopped(played) { return none }
       _ = played.advance(elapsed)
     }
-    :lull(elapsed) => {
-      if is_stopped(played) or not pace.is_lull(played.harbor, elapsed) { return none }
-      _ = played.advance(elapsed)
-    }
+    :lull(elapsed) => if is_stopped(played) or not played.idle(elapsed) { return none }
     :twin(size) => {
       if played.stage() != :evening { return none }
       played.open_next_day(try played.fleet_seats().first_where(seats => seats == size))
@@ -37,8 +34,11 @@ fn after(take played: Week, entry: Entry) -> Week? {
 // No time passes before a day's first slice, or once its last boats have gone.
 fn is_stopped(played: Week) -> Bool { pace.of(played.harbor, false) == :still }
 
+// A proof can only call this through a function whose result is optional.
+fn opening(seed: Int) -> Week? { Week(seed) }
+
 spec fn replayed(seed: Int, entries: [Entry]) -> Week? {
-  last = entries.last() else return Week(seed)
+  last = entries.last() else return opening(seed)
   after(try replayed(seed, entries[..entries.size - 1]), last)
 }
 
@@ -63,31 +63,79 @@ pub fn replay(take journal: Journal) -> Logged? {
   Logged { week: played, journal }
 }
 
+// Reading what was saved undoes no slice or loss, and leaves the same parties to come.
+pub proof fn comes_back(saved: Logged) {
+  claim json.try_decode<Journal>(json.encode(saved.journal)) == saved.journal
+  claim identical(replay(saved.journal)?.week, some(saved.week))
+}
+
 // From its first slice until it ends.
 pub fn Logged.is_under_way(self) -> Bool {
   not @week.trips.is_empty() and @week.stage() is :open | :evening
 }
 
+// These three do to the week just what its own methods would.
 pub fn Logged.launch(edit self, split: Split) -> Trip? {
+  spec sailed = after(old @week, :slice(split.pier, split.cut))
+  claim if result is none {
+    sailed is none and identical(self, old self)
+  } else {
+    identical(sailed, some(@week))
+  }
+
   trip = try @week.launch(split)
   @journal.entries.push(:slice(split.pier, split.cut))
   trip
 }
 
 pub fn Logged.advance(edit self, elapsed: Step) -> List<Party> {
-  if is_stopped(@week) { return [] }
-  if not pace.is_lull(@week.harbor, elapsed) {
-    @journal.entries.push(:tick(elapsed))
-  } else if @journal.entries.last() is some(:lull(earlier)) {
-    @journal.entries[@journal.entries.size - 1] = :lull(earlier + u32(elapsed))
-  } else {
-    @journal.entries.push(:lull(u32(elapsed)))
+  spec today = old @week.harbor
+  claim if not is_stopped(old @week) and old @week.stars > 0 {
+    @week.harbor == advanced(today, elapsed)
+      and result == out_of_patience(today.piers, today.now + elapsed)
   }
 
-  @week.advance(elapsed)
+  claim @week.stars == max(old @week.stars - result.size, 0)
+
+  if is_stopped(@week) { return [] }
+  spec entries = @journal.entries
+  spec before = @week
+  if not @week.idle(elapsed) {
+    @journal.entries.push(:tick(elapsed))
+    return @week.advance(elapsed)
+  }
+
+  var lull = u32(elapsed)
+  prove identical(after(before, :lull(lull)), some(@week))
+  if @journal.entries.last() is some(:lull(earlier)) {
+    lull += earlier
+    proof lulls_join(
+      replayed(@journal.seed, entries[..entries.size - 1]),
+      before,
+      @week,
+      earlier,
+      u32(elapsed),
+      lull,
+    )
+    _ = @journal.entries.pop()
+  }
+
+  prove replayed(@journal.seed, @journal.entries) is some(start)
+    and identical(after(start, :lull(lull)), some(@week))
+  @journal.entries.push(:lull(lull))
+  []
+}
+
+// One long lull does what two short ones did.
+proof fn lulls_join(first: Week?, middle: Week, last: Week, a: u32, b: u32, whole: u32) {
+  require first is some(start) and identical(after(start, :lull(a)), some(middle))
+  require identical(after(middle, :lull(b)), some(last)) and whole == a + b
+  claim first is some(start) and identical(after(start, :lull(whole)), some(last))
 }
 
 pub fn Logged.open_next_day(edit self, twin: Seats) {
+  claim identical(@week, after(old @week, :twin(twin)) else old @week)
+
   if @week.stage() != :evening or not @week.fleet_seats().has(twin) { return }
   @week.open_next_day(twin)
   @journal.entries.push(:twin(twin))

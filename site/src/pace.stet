@@ -106,13 +106,6 @@ fn pier_changes_at(today: Harbor, place: Waiting?) -> Int? {
   if place is some(waiting) { waiting.gives_up_at } else { today.road.first()?.due_at }
 }
 
-// Whether this much time can pass with no party taking a pier or giving up.
-pub fn is_lull(today: Harbor, elapsed: Size) -> Bool {
-  today.piers.all(
-    place => not (pier_changes_at(today, place) is some(at) and at <= today.now + elapsed)
-  )
-}
-
 // The first time, up to a limit, that a boat returns, or a party takes a pier or gives up.
 fn next_change(today: Harbor, limit: Int) -> Int {
   claim result <= limit and is_quiet_until(today, result)

@@ -184,6 +184,9 @@ pub fn Week.advance(edit self, elapsed: Size) -> List<Party> {
   lost
 }
 
+// Lets time pass only if nothing but the clock would change, and returns whether it did.
+pub fn Week.idle(edit self, elapsed: Size) -> Bool { @stars > 0 and @harbor.idle(elapsed) }
+
 // Opens the next day with two more boats: the next prime, and a twin for one in the fleet.
 pub fn Week.open_next_day(edit self, twin: Seats) {
   spec before = old self
