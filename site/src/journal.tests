@@ -1,4 +1,4 @@
-import ./week { known_seed }
+import ./week { known_seed, play_day_on_time, still_to_serve }
 
 // A step of play. A cut is chosen from among those that can sail, if there are any.
 type Play =
@@ -95,4 +95,29 @@ test "the frames of a lull take one entry" {
   _ = logged.launch(Split { pier: 0, cut: 5 })
   for _ in 0..2900 { _ = logged.advance(16) }
   expect logged.journal.entries == [:slice(0, 5), :lull(44_992), :tick(16), :lull(1392)]
+}
+
+pub fn wait_until(edit logged: Logged, time: Int) {
+  while logged.week.harbor.now < time {
+    before = logged.week.harbor.now
+    _ = logged.advance(Step(min(time - before, 250)))
+    expect logged.week.harbor.now > before
+  }
+}
+
+// The first week, on the morning after a day for each twin, with nobody having been kept waiting.
+pub fn morning_after(twins: [Seats]) -> Logged {
+  var logged = Logged(known_seed), rehearsal = Week(known_seed)
+  for twin in twins {
+    parties = still_to_serve(rehearsal)
+    for turn, move in play_day_on_time(edit rehearsal) {
+      wait_until(edit logged, parties[turn].due_at)
+      expect logged.launch(move.split) is not none
+    }
+
+    rehearsal.open_next_day(twin)
+    logged.open_next_day(twin)
+  }
+
+  logged
 }

@@ -1,5 +1,7 @@
 // What page tests do with the game, and what they read from it.
-import test_tabs { BrowserTab, becomes_true, css, open_tab, wait }
+import json
+import test_tabs { BrowserTab, becomes_true, css, open_blank_tab, open_tab, wait }
+import ./journal { Logged }
 import ./primes { Seats }
 import ./week { Move, Week, known_seed, play_day_on_time }
 
@@ -9,6 +11,20 @@ pub fn open_quick_tab() -> BrowserTab {
 
   // Sound would move the test to Chromium, which is five times slower.
   tab.click("Mute")
+  tab
+}
+
+// Opens a week where it was left, which is quicker than playing up to there. The game is untimed,
+// so it stays as it is for as long as somebody can sail.
+pub fn open_kept(kept: Logged) -> BrowserTab {
+  tab = open_blank_tab()
+  tab.store(:local, "week", json.encode(kept.journal))
+  tab.store(:local, "muted", "true")
+  tab.store(:local, "untimed", "true")
+  tab.visit("/")
+  tab.set_frame_rate(4)
+  if tab.count(css(".pause")) == 1 { tab.click("Back to the lake") }
+  wait(1.5s)
   tab
 }
 
