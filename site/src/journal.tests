@@ -7,7 +7,7 @@ type Play =
   | frames(count: u8, frame: u8)
   | twin(choice: u8)
 
-fn splits(played: Week) -> List<Split> {
+pub fn splits(played: Week) -> List<Split> {
   [0, 1, 2, 3]
     .flat_map(pier => played.fleet_seats().map(seats => Split { pier, cut: seats }))
     .filter(split => played.harbor.boats_for(split) is not none)

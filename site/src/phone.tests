@@ -1,7 +1,11 @@
 // Tests of what a phone shows, upright and on its side.
 import test_tabs { BoundingBox, BrowserTab, css, wait }
-import ./journal { morning_after }
+import ./cut { shortest_line }
+import ./harbor { Harbor, Split }
+import ./journal { Logged, morning_after, splits, wait_until }
 import ./player { key_in, key_to, open_kept }
+import ./primes { Seats }
+import ./warning
 
 with test_tabs
 
@@ -14,26 +18,139 @@ fn is_within(box: BoundingBox, width: Int, height: Int) -> Bool {
     and box.y + box.height <= F64(height) + 0.5
 }
 
-test "on a Sunday, a phone shows the whole fleet, all four piers and two coaches" {
-  set_time_limit(2m)
-  tab = open_kept(morning_after([5, 13, 19, 29, 37]))
-  key_in(tab, 0, 11)
-  key_to(tab, 1, 5)
-  (width, height) = each(phones)
-  tab.resize(width, height)
-  wait(2s)
-  coaches = tab.bounding_boxes(css(".coach"))[..2]
-  boxes = coaches + tab.bounding_boxes(css(".moored .sailboat, .marker, .pier"))
-  expect boxes.filter(box => not is_within(box, width, height)) == []
+const everything = ".day, .carried, .stars, .controls > *, .moored .sailboat, .marker, .advice, .pier, .sign, .crowd, .tag, .count, .coach, .mark"
+
+// The words and figures, and the ring that counts down a party's patience.
+const figures = ".day b, .carried b, .stars, .controls > *, .moored text, .marker > *, .advice, .sign, .tag, .count, .due, .coach b, .toast:last-child"
+
+fn overlaps(boxes: [BoundingBox]) -> List<(BoundingBox, BoundingBox)> {
+  var found = List<(BoundingBox, BoundingBox)>()
+  for i, a in boxes {
+    for b in boxes[..i] {
+      across = min(a.x + a.width, b.x + b.width) - max(a.x, b.x)
+      down = min(a.y + a.height, b.y + b.height) - max(a.y, b.y)
+      if across > 0.5 and down > 0.5 { found.push((a, b)) }
+    }
+  }
+
+  found
 }
 
-test "on a narrow phone, the logbook shows every column without a sideways scroll" {
-  set_time_limit(2m)
-  tab = open_kept(morning_after([5, 13, 19, 29, 37]))
+// Checks the window as it stands against the harbor that it should show.
+fn check_window(tab: BrowserTab, today: Harbor, width: Int, height: Int) {
+  expect tab.bounding_boxes(css("main, {everything}"))
+      .filter(box => not is_within(box, width, height))
+    == []
+  read = tab.bounding_boxes(css(figures))
+  expect overlaps(read) == []
+
+  // The smallest type is 11 pixels.
+  expect read.filter(box => box.height < 10.9) == []
+
+  // Nothing has been hidden to make room.
+  expect tab.texts(css(".day b, .carried b, .advice")).size == 3
+  expect tab.bounding_boxes(css(".stars, .controls > *, .pier")).size == 8
+  expect tab.texts(css(".moored text, .marker b")) == today.boats.map(boat => "{boat.seats}")
+  expect tab.texts(css(".marker small")).size
+    == today.boats.count(boat => not boat.is_in(today.now))
+  expect tab.texts(css(".size, .tag")).size == 2 * today.piers.count(place => place is not none)
+  due_times = Set.of(today.road.map(party => party.due_at)).keys()
+  on_two_coaches = today.road.filter(party => due_times[..min(2, due_times.size)].has(party.due_at))
+  expect tab.texts(css(".coach:nth-of-type(-n + 2) b"))
+    == on_two_coaches.map(party => "{party.size}")
+
+  // cut.tests shows that a line this long gives each cut that can sail its 8 pixels.
+  lines = tab.bounding_boxes(css(".crowd"))
+  for i, party in today.piers.filter_map(place => place?.party) {
+    expect lines[i].width >= F64(min(26 * party.size, shortest_line))
+  }
+}
+
+// Aims each cut in each size of window. The piers must stay put under the player's finger.
+fn check_phones(kept: Logged, cuts: [Split]) {
+  tab = open_kept(kept)
+  for (width, height) in phones {
+    tab.resize(width, height)
+    wait(1s)
+    piers = tab.bounding_boxes(css(".pier"))
+    for split in cuts {
+      key_to(tab, split.pier, split.cut)
+      wait(250ms)
+      check_window(tab, kept.week.harbor, width, height)
+      expect tab.bounding_boxes(css(".pier")) == piers and tab.texts(css(".count")).size == 2
+    }
+  }
+}
+
+const twins: List<Seats> = [5, 13, 19, 29, 37]
+
+test "on every day, a phone shows all that a player needs, whole and uncovered" {
+  set_time_limit(5m)
+  var kept = morning_after(twins[..each(0..6)])
+  _ = kept.launch(splits(kept.week)[0])
+  wait_until(edit kept, 16_000)
+
+  // These put the counts at both ends of a line, and choose the smallest and largest boats.
+  last = kept.week.harbor.party_on(2) else panic("the third pier has a party")
+  by_boat = splits(kept.week).sorted_by(split => split.cut)
+  check_phones(kept, [
+    Split { pier: 1, cut: 1 },
+    Split { pier: 2, cut: last.size - 1 },
+    by_boat[0],
+    by_boat[by_boat.size - 1],
+  ])
+}
+
+test "on a Sunday with a coach of four next, a phone shows the marks and a long line of advice" {
+  set_time_limit(5m)
+  var kept = morning_after(twins)
+  moves = [(0, 2, 5), (1, 3, 19), (16, 2, 19), (21, 0, 7), (21, 1, 5), (32, 1, 31)]
+  for (second, pier, people) in moves {
+    wait_until(edit kept, second * 1000)
+    expect kept.launch(Split { pier, cut: people }) is not none
+    _ = kept.advance(0)
+  }
+
+  wait_until(edit kept, 36_000)
+  split = Split { pier: 1, cut: 5 }
+  warned = warning.of(kept.week.harbor, split)
+  expect warned.stranded.size + warned.stuck.size == 5
+  check_phones(kept, [split])
+}
+
+test "on a phone, the notices that parties have given up cover nothing" {
+  set_time_limit(5m)
+  var kept = morning_after(twins)
+  _ = kept.launch(splits(kept.week)[0])
+  wait_until(edit kept, 21_500)
+  tab = open_kept(kept)
+  tab.click("Untimed")
+  wait(1s)
+  tab.click("Untimed")
+  expect tab.count(css(".toast")) == 3
+  wait_until(edit kept, 22_500)
+  for (width, height) in phones {
+    tab.resize(width, height)
+    wait(750ms)
+    expect tab.has_text(css(".toast"), "gave up")
+    check_window(tab, kept.week.harbor, width, height)
+  }
+}
+
+test "on a phone, the logbook shows every column whole, without a sideways scroll" {
+  set_time_limit(5m)
+  tab = open_kept(morning_after(twins))
   tab.click("Untimed")
   key_in(tab, 0, 11)
   wait(1m)
-  tab.resize(320, 680)
   tab.click("Logbook")
-  expect tab.bounding_boxes(css("th")).all(box => box.x + box.width <= 320.0)
+  for (width, height) in phones {
+    tab.resize(width, height)
+    wait(1s)
+    cells = tab.bounding_boxes(css("th, td"))
+    expect cells.all(box => box.x >= 0.0 and box.x + box.width <= F64(width))
+    expect not tab.overflows_horizontally(css("html, .results, div:has(> table), th, th *, td"))
+    expect tab.texts(css("th")) == ["Trip", "Day", "Party", "Boats", "Parties stranded"]
+    expect tab.texts(css("tbody td"))[30..35] == ["7", "Wednesday", "24", "5 + 19", "0"]
+  }
 }
