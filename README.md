@@ -20,6 +20,9 @@ the next group.
   stops it while somebody can.
 - **The week ends** with a plot of the splits that you used, among all those that your fleet allows.
   Point at one to trace its boats, or Tab into the plot and use ← and →.
+- **A phone shows it all without scrolling,** from 320 × 680 upright or 667 × 375 on its side, where
+  the piers are in two rows and the title goes. It shows two coaches where a wide window shows
+  three, and just the newest notice.
 
 The browser keeps your best score, your settings and, from its first slice, the week that you're in.
 
@@ -39,12 +42,6 @@ It needs Node 22.15 or later, and the tests need Chromium too.
     stet prove --thorough             # proves the claims
     stet test --thorough --scripts    # runs the tests
     stet release                      # writes the site to site/dist
-
-## Open questions
-
-1. **Do phones need a layout of their own?** Upright, one shows just the next coach where a wide
-   window shows three, and the logbook's boats are off to the side. Sideways, the fleet and the
-   piers don't fit on the screen together.
 
 ## The rules, and what's proved
 

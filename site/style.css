@@ -45,6 +45,21 @@ dialog { background: var(--paper); color: var(--ink); }
 .toasts { --toasts-inset: 4.2rem 1rem auto auto; }
 .over .toasts { --toasts-inset: auto 1rem 1rem auto; }
 
+/*
+  The sheets in src/ share two queries. This one is for a phone either way up, and the one that
+  begins at 640px is for a phone on its side that has room for two piers in a row.
+*/
+@media (width < 700px), (width < 1000px) and (height < 500px) {
+  /* There's only room for the newest notice, over the scenery. */
+  .toasts { --toasts-inset: 4.2rem 0.4rem auto auto; gap: 0; }
+  .toast { padding-block: 0.2rem; font-size: 0.8rem; }
+  .toast:not(:last-child) { position: absolute; opacity: 0; pointer-events: none; }
+}
+
+@media (640px <= width < 1000px) and (height < 500px) {
+  .toasts { --toasts-inset: 2.5rem 0.4rem auto auto; }
+}
+
 @media (prefers-reduced-motion: reduce) {
   *, ::backdrop { animation: none !important; transition: none !important; }
 }

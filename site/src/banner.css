@@ -28,11 +28,18 @@ small { color: inherit; }
   .score { order: 1; width: 100%; gap: 0; justify-content: space-between; }
 }
 
-@media (width < 700px) {
+@media (width < 700px), (width < 1000px) and (height < 500px) {
   header { padding-inline: 0.6rem; }
   h1, b, .stars { font-size: 1rem; }
 }
 
 @media (width < 360px) {
   .day small { display: none; }
+}
+
+@media (640px <= width < 1000px) and (height < 500px) {
+  header { flex-wrap: nowrap; gap: 1.5rem; padding-top: 0; }
+  h1 { position: absolute; clip-path: inset(50%); }
+  .score { order: 0; }
+  .controls { flex: none; }
 }

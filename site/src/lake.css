@@ -54,3 +54,20 @@ text { fill: var(--ink); font-size: 24px; font-weight: 700; letter-spacing: -1px
   .crowded { --boat-width: 42px; }
   .crowded .back-row { margin-top: -40px; }
 }
+
+@media (width < 700px), (width < 1000px) and (height < 500px) {
+  .lake { min-height: 150px; }
+  .waters { --boat-width: 48px; inset-inline: 10px; }
+  .crowded { --boat-width: 40px; }
+  .crowded .back-row { margin-top: -46px; }
+
+  /* A boat that's out is only scenery. Its marker has its number, and stays in front of it. */
+  .boat:not(.moored) text { display: none; }
+  .marker { z-index: 100; width: 32px; background: var(--deep-water); font-size: 13px; }
+  .marker small { font-size: 11px; white-space: nowrap; }
+}
+
+@media (640px <= width < 1000px) and (height < 500px) {
+  .lake { min-height: 70px; }
+  .crowded .back-row { margin-top: 0; }
+}

@@ -43,6 +43,7 @@ fn check_window(tab: BrowserTab, today: Harbor, width: Int, height: Int) {
     == []
   read = tab.bounding_boxes(css(figures))
   expect overlaps(read) == []
+    and not tab.overflows_horizontally(css("header *:not(h1), .tag, .due"))
 
   // The smallest type is 11 pixels.
   expect read.filter(box => box.height < 10.9) == []
@@ -90,7 +91,8 @@ test "on every day, a phone shows all that a player needs, whole and uncovered" 
   _ = kept.launch(splits(kept.week)[0])
   wait_until(edit kept, 16_000)
 
-  // These put the counts at both ends of a line, and choose the smallest and largest boats.
+  // These put the counts at both ends of a line, and choose the least and greatest boats that can
+  // go.
   last = kept.week.harbor.party_on(2) else panic("the third pier has a party")
   by_boat = splits(kept.week).sorted_by(split => split.cut)
   check_phones(kept, [
@@ -99,6 +101,14 @@ test "on every day, a phone shows all that a player needs, whole and uncovered" 
     by_boat[0],
     by_boat[by_boat.size - 1],
   ])
+}
+
+test "on a phone, Sunday's 41 is whole when it's chosen, with every boat in" {
+  set_time_limit(5m)
+  kept = morning_after(twins)
+  split = Split { pier: 0, cut: 41 }
+  expect splits(kept.week).has(split)
+  check_phones(kept, [split])
 }
 
 test "on a Sunday with a coach of four next, a phone shows the marks and a long line of advice" {
@@ -139,18 +149,26 @@ test "on a phone, the notices that parties have given up cover nothing" {
 
 test "on a phone, the logbook shows every column whole, without a sideways scroll" {
   set_time_limit(5m)
-  tab = open_kept(morning_after(twins))
+  kept = morning_after(twins)
+  tab = open_kept(kept)
   tab.click("Untimed")
   key_in(tab, 0, 11)
   wait(1m)
   tab.click("Logbook")
+
+  // Wednesday has the longest name, and the last trip is Sunday's.
+  trip = kept.week.trips[6]
+  wednesday = "7 Wednesday {trip.size} {trip.small} + {trip.large} 0"
   for (width, height) in phones {
     tab.resize(width, height)
-    wait(1s)
-    cells = tab.bounding_boxes(css("th, td"))
-    expect cells.all(box => box.x >= 0.0 and box.x + box.width <= F64(width))
-    expect not tab.overflows_horizontally(css("html, .results, div:has(> table), th, th *, td"))
-    expect tab.texts(css("th")) == ["Trip", "Day", "Party", "Boats", "Parties stranded"]
-    expect tab.texts(css("tbody td"))[30..35] == ["7", "Wednesday", "24", "5 + 19", "0"]
+    for (distance, row) in [(-5000.0, wednesday), (5000.0, "55 Sunday 48 11 + 37 0")] {
+      tab.scroll_by(css(".logbook"), 0.0, distance)
+      wait(1s)
+      cells = tab.bounding_boxes(css("th, td"))
+      expect cells.all(box => box.x >= 0.0 and box.x + box.width <= F64(width))
+      expect not tab.overflows_horizontally(css("html, .results, .logbook, th, th *, td"))
+      expect tab.texts(css("th")) == ["Trip", "Day", "Party", "Boats", "Parties stranded"]
+      expect tab.texts(css("tbody tr")).has(row)
+    }
   }
 }

@@ -102,12 +102,18 @@
 .mild .tag, .mild .sign { background: var(--mild); color: var(--ink); }
 .mild { background: linear-gradient(transparent 10%, color-mix(in srgb, var(--mild) 35%, transparent)); }
 
-@media (width < 700px) {
-  .piers { padding-inline: 0.4rem; }
-  .advice { font-size: 1rem; }
+/* A pier's counts, sign and tag all keep within its own height, so that they cover no other's. */
+@media (width < 700px), (width < 1000px) and (height < 500px) {
+  .piers { --pier-height: 66px; padding: 0 0.4rem 0.7rem; }
+  .advice { height: auto; min-height: 3.3rem; margin: 0; font-size: 0.9rem; }
   .queue { gap: 0.6rem; padding-inline: 0.2rem 1.4rem; }
   .departure { inset-inline: 3.5rem 1.4rem; }
-  .sign { width: 2.7rem; }
+  .sign { width: 2.7rem; margin-bottom: 1px; }
   .size { font-size: 1.1rem; }
-  .tag { position: absolute; right: 4px; bottom: -5px; width: auto; margin: 0; padding-block: 0; font-size: 0.75rem; }
+  .tag { position: absolute; right: 4px; bottom: 0; width: auto; margin: 0; padding-block: 0; font-size: 0.75rem; line-height: 1rem; }
+}
+
+@media (640px <= width < 1000px) and (height < 500px) {
+  .piers { display: grid; grid-template-columns: 1fr 1fr; column-gap: 0.6rem; }
+  .advice { grid-column: span 2; min-height: 2.3rem; }
 }

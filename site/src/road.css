@@ -70,6 +70,16 @@ b {
   translate: -50%;
 }
 
-@media (width < 360px) {
-  .road { gap: 0.6rem; padding-inline: 0.5rem; }
+@media (width < 700px), (width < 1000px) and (height < 500px) {
+  .road { gap: 0.8rem; height: 3.4rem; padding-inline: 0.5rem; border-top-width: 3px; }
+  p { font-size: 1rem; }
+  .coach { margin-bottom: 5px; padding: 3px 6px 10px; }
+  .coach:nth-of-type(n + 3) { display: none; }
+  b { width: 1.8rem; line-height: 1.4rem; }
+}
+
+/* Upright, the two coaches take a lane each. */
+@media (width < 560px) {
+  .road { display: grid; grid-template: 1fr 1fr / 4.8rem auto; gap: 0 0.5rem; height: 6rem; justify-items: start; }
+  p { grid-row: span 2; white-space: normal; }
 }
