@@ -121,3 +121,18 @@ pub fn morning_after(twins: [Seats]) -> Logged {
 
   logged
 }
+
+// A Sunday with 68, 16, 30 and 60 on the piers, 18 and 54 on a coach that's here, and a coach of
+// four next. Its split, 16 = 5 + 11, strands the 30 and the 18. The rest have no pair already.
+pub fn careless_sunday() -> (Logged, Split) {
+  var logged = morning_after([5, 13, 19, 29, 37])
+  moves = [(0, 2, 5), (1, 3, 19), (16, 2, 19), (21, 0, 7), (21, 1, 5), (32, 1, 31)]
+  for (second, pier, people) in moves {
+    wait_until(edit logged, second * 1000)
+    expect logged.launch(Split { pier, cut: people }) is not none
+    _ = logged.advance(0)
+  }
+
+  wait_until(edit logged, 36_000)
+  (logged, Split { pier: 1, cut: 5 })
+}

@@ -17,7 +17,13 @@ pub view Logbook(trips: [Trip]) {
   ]
   live table = data_table.table(@entries, row => "{row.number}", @columns, is_paged: false)
 
-  <data_table.Table table={@table} class="logbook" label="Logbook" cards={false} style.max-height="28rem"/>
+  <data_table.Table
+    table={@table}
+    class="logbook"
+    label="Logbook"
+    cards={false}
+    style.max-height="28rem"
+  />
 }
 
 fn entry(number: Int, trip: Trip) -> Entry {

@@ -2,7 +2,7 @@
 import test_tabs { BoundingBox, BrowserTab, css, wait }
 import ./cut { shortest_line }
 import ./harbor { Harbor, Split }
-import ./journal { Logged, morning_after, splits, wait_until }
+import ./journal { Logged, careless_sunday, morning_after, splits, wait_until }
 import ./player { key_in, key_to, open_kept }
 import ./primes { Seats }
 import ./warning
@@ -113,16 +113,7 @@ test "on a phone, Sunday's 41 is whole when it's chosen, with every boat in" {
 
 test "on a Sunday with a coach of four next, a phone shows the marks and a long line of advice" {
   set_time_limit(5m)
-  var kept = morning_after(twins)
-  moves = [(0, 2, 5), (1, 3, 19), (16, 2, 19), (21, 0, 7), (21, 1, 5), (32, 1, 31)]
-  for (second, pier, people) in moves {
-    wait_until(edit kept, second * 1000)
-    expect kept.launch(Split { pier, cut: people }) is not none
-    _ = kept.advance(0)
-  }
-
-  wait_until(edit kept, 36_000)
-  split = Split { pier: 1, cut: 5 }
+  (kept, split) = careless_sunday()
   warned = warning.of(kept.week.harbor, split)
   expect warned.stranded.size + warned.stuck.size == 5
   check_phones(kept, [split])
