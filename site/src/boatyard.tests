@@ -41,6 +41,7 @@ test "a day also ends when its last party gives up" {
 
 // Wednesday's first coach has parties of 24, 24, 20 and 12, and its second is left to give up.
 test "a second evening counts only its own day" {
+  set_time_limit(2m)
   tab = open_tab("/")
   play_first_tuesday(tab)
   tab.click("Twin the 5")

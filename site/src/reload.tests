@@ -181,6 +181,8 @@ test "a week that has ended or been abandoned doesn't come back, even if storage
 const damage: List<(Text, Text)> = [
   (`{"seed"`, "nonsense"),
   ("[0,5]", "[0,9]"),
+  ("[0,5]", "[9223372036854775807,-9223372036854775808]"),
+  ("[0,5]", "[0,-9223372036854775808]"),
   ("[0,5]", `[0,5]},{"slice":[1,5]`),
   (`"lull":0`, `"lull":-1`),
   (`"lull":0`, `"lull":90000`),

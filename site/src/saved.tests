@@ -1,4 +1,4 @@
-import test_tabs { BrowserTab, becomes_true, open_tab }
+import test_tabs { BrowserTab, becomes_true, css, open_tab }
 import ./player {
   key_in, lose_first_tuesday, open_quick_tab, play_days_on_time, play_moves, stars, waiting,
 }
@@ -53,10 +53,11 @@ fn end_week(tab: BrowserTab, ending: Ending) -> Int {
   2190 - last.size
 }
 
-test "however a week ends, its score is saved at once, and outlasts a reload" {
+test "however a week ends, its score is saved at once, and a reload opens a new week" {
   set_time_limit(5m)
   tab = open_quick_tab()
   score = end_week(tab, each(Ending.all))
   tab.reload()
   expect tab.stored(:local, "best") == "{score}"
+  expect tab.texts(css(".day b, .carried b")) == ["Tuesday", "0"]
 }
