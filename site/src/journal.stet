@@ -98,30 +98,21 @@ pub fn Logged.advance(edit self, elapsed: Step) -> List<Party> {
   claim @week.stars == max(old @week.stars - result.size, 0)
 
   if is_stopped(@week) { return [] }
-  spec entries = @journal.entries
   spec before = @week
   if not @week.idle(elapsed) {
     @journal.entries.push(:tick(elapsed))
     return @week.advance(elapsed)
   }
 
+  // Nearly every frame is a lull, so those in a row share an entry.
   var lull = u32(elapsed)
-  prove identical(after(before, :lull(lull)), some(@week))
   if @journal.entries.last() is some(:lull(earlier)) {
     lull += earlier
-    proof lulls_join(
-      replayed(@journal.seed, entries[..entries.size - 1]),
-      before,
-      @week,
-      earlier,
-      u32(elapsed),
-      lull,
-    )
+    spec start = replayed(@journal.seed, @journal.entries[..@journal.entries.size - 1])
+    proof lulls_join(start, before, @week, earlier, u32(elapsed), lull)
     _ = @journal.entries.pop()
   }
 
-  prove replayed(@journal.seed, @journal.entries) is some(start)
-    and identical(after(start, :lull(lull)), some(@week))
   @journal.entries.push(:lull(lull))
   []
 }

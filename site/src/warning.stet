@@ -48,6 +48,8 @@ pub fn of(harbor: Harbor, split: Split) -> Warning {
   // Trying the split on a copy means that the warning can't disagree with the launch.
   var after = copy harbor
   taken = after.launch(split) else return Warning {}
+
+  // The launch leaves just the others waiting, and takes just its own two boats from them.
   prove after.piers == harbor.piers[..split.pier] + [none] + harbor.piers[split.pier + 1..]
   waiting = after.waiting()
   prove waiting == others(harbor, split.pier)
