@@ -29,7 +29,8 @@ The browser keeps your best score, your settings and, from its first slice, the 
 - **A week outlasts a reload or a closed tab,** with the same parties to come. It's saved at each
   slice, loss and arrival, and each second, so the clock goes back by less than one. It comes back
   paused if the day's clock had started, and an evening comes back as that evening.
-- **A new week opens** if the kept one has ended, was abandoned, can't be read or breaks the rules.
+- **A new week opens** if nobody had been sliced, or if the kept one has ended, was abandoned, can't
+  be read or breaks the rules.
 - **If storage is full,** a notice says so once, and play goes on. A reload then finds the last save
   that worked.
 - **Two tabs play separately,** and the last to save is kept. Ending or abandoning a week in one
@@ -41,27 +42,38 @@ It needs Node 22.15 or later, and the tests need Chromium too.
     stet run --watch                  # serves the page
     stet prove --thorough             # proves the claims
     stet test --thorough --scripts    # runs the tests
-    stet release                      # writes the site to site/dist
+    stet release --scripts            # writes the site to site/dist
+
+Without `--scripts`, the two tests of colors can't run, and `stet test` ends as inconclusive.
 
 ## The rules, and what's proved
 
 1. **A party leaves only in two available boats whose prime capacities add up to it exactly.**
    It's proved that a launch takes two different boats that are in and that the party fills, sends
    just those away for a whole trip, removes just that party, and leaves the others' patience alone
-   (`harbor.stet`). The week's launch, which the page calls, does just that, and logs that party and
-   those boats. It refuses a cut only if no two boats fit it or the last star has gone, and then
-   nothing changes (`week.stet`). A boat's type only admits a prime, by a test that's proved to
-   match the definition (`primes.stet`).
+   (`harbor.stet`). The week's launch does just that, and logs that party and those boats. It
+   refuses a cut only if no two boats fit it or the last star has gone, and then nothing changes
+   (`week.stet`). The page calls it by way of the journal, which is proved to leave the same week
+   (`journal.stet`). A boat's type only admits a prime, by a test that's proved to match the
+   definition (`primes.stet`).
 2. **Every generated party can be served by some pair in the owned fleet.** That's proved of the
    generator, for any fleet and seed (`timetable.stet`), and of every party on the road or on a pier
    (`harbor.stet`). The pair may be out on the lake when it's needed, which is the game. But it's
    proved that each generated day has splits that never need a boat before it's back, if each party
    sails the moment that it's due. Playing those through a week is only tested.
 3. **The warning marks precisely those waiting parties that a proposed split would leave without a
-   pair.** It's proved that the warning's list has another waiting party, once, just when every pair
-   that could take it includes one of the split's boats, and is empty for a cut that can't sail
-   (`warning.stet`). Once the split has sailed, those are just the parties with no pair
-   (`week.stet`). Drawing that list on the right piers, and keeping it up to date, is only tested.
+   pair,** on piers or coaches, and just those that have a pair now are red. It's proved that the
+   red list is the other waiting parties that have a pair, and whose every pair includes one of the
+   split's boats. The milder list is those that have none. Both go piers first and then the road,
+   and are empty for a cut that can't sail (`warning.stet`). Once the split has sailed, the marked
+   parties are just the waiting ones with no pair (`week.stet`). Drawing the marks, wording the
+   advice and keeping both up to date are only tested.
+4. **While storage works, a reload never undoes a slice or loss, or changes who's coming.** What's
+   kept is a journal of the week's seed and all that has happened. It's proved that at every moment
+   the journal reads back from its JSON, and plays back to exactly the week that's being played,
+   down to the generator of its later parties. A journal from anywhere else is played by the same
+   rules, so any week that it gives meets all that's proved of a week (`journal.stet`). Saving it
+   at the right moments, and choosing whether to bring it back, are only tested.
 
 These are proved too:
 
@@ -72,7 +84,7 @@ These are proved too:
   that ends a day without a loss wins one back. Other launches and new days leave them alone
   (`week.stet`).
 - **The record.** Each day's trips, losses and parties still to serve add up to the number that it
-  brings. A trip is blamed for just the parties on the piers whose last pair it took (`week.stet`).
+  brings. A trip is blamed for just the waiting parties whose last pair it took (`week.stet`).
 - **A new day** opens just when it's evening and the twin is a size in the fleet. The fleet gains
   that twin and the next prime, every boat is in, and a party is waiting (`week.stet`).
 - **A party's ways** are the splits that it could sail by now, each listed once (`fleet.stet`).
@@ -86,9 +98,17 @@ that a size is even, an index is in range or a sum fits, that's checked as the p
 
 ## What's only tested
 
-- **The warning on the page** is read on all four piers, with several parties marked, with twins,
-  and under a cut that's held still while boats return or parties arrive. As each coach of one
-  Sunday comes, every cut's marks are compared with a plain model's.
+- **The warning on the page** is read on all four piers and on a coach, with several parties marked,
+  with twins, and under a cut that's held still while boats return or parties arrive. Through one
+  Sunday, and while a coach is held up on another, every cut's marks and the parties that its advice
+  names are compared with a plain model's.
+- **The warning's colors** are read from screenshots: red and lilac, on signs, tags, piers and
+  coaches, in a wide window and on a phone either way up.
+- **Reloading.** The page is closed at eleven kinds of moment, and reloaded after every slice of a
+  week. Other tests end or abandon the week, damage it, fill the storage and play in two tabs.
+- **Phones.** On each day, in four sizes of window, all that a player needs is on the screen, no
+  figure covers another or is under 11 pixels high, and aiming moves no pier. The logbook has no
+  sideways scroll. No real phone, with its own fonts, has been tried.
 - **Turning a gesture into a cut.** On a phone that's 320 pixels wide, each cut that can sail has at
   least 8 pixels to itself, in every size of party up to the largest, 78. One page test puts a
   finger on each such cut through a Sunday whose parties reach 70. Others check that a click slices
@@ -98,16 +118,20 @@ that a size is even, an index is in range or a sum fits, that's checked as the p
 - **The rest:** running the clock, the reasons given for a refusal, the totals, the plot, what's
   saved, and that Wednesday's figures are whole and uncovered in five sizes of window.
 
-No test listens to the sound, or sees a color: they read a marked party's class and its tag.
+No test listens to the sound.
 
 ## The code
 
 It's all in site/src, with each file's tests and styles beside it. In proofs/, `stet prove` keeps
-the proofs that took it a long search.
+the proofs that took it a long search, and test/drivers has the program that reads a screenshot for
+`colors.tests`.
+
+A kept week is played again from its seed, under the key "week". So a change to the timetable, the
+generator or the rules changes or discards the weeks that players have kept.
 
 | Part | Files |
 |-|-|
-| The rules | `primes`, `fleet`, `harbor`, `warning`, `timetable`, `week` |
+| The rules | `primes`, `fleet`, `harbor`, `warning`, `timetable`, `week`, `journal` |
 | Plain functions for the views | `cut`, `advice`, `pace`, `route`, `tally` |
 | State and effects | `game`, `saved`, `keys`, `sound` |
 | Views of play | `app`, `banner`, `lake`, `scenery`, `piers`, `crowd`, `tourists`, `road` |
@@ -116,4 +140,5 @@ the proofs that took it a long search.
 Of Stet's own parts it uses the look, icons, data_table, dialog, tabs, toasts, tooltips and
 shortcuts. The plot's dots have a caption in place of a tooltip, which would cover the lines that
 they trace. The arrows and Enter aren't among the shortcuts, since they belong to the party that has
-the focus. There's no part for charts, so the plot is drawn by hand.
+the focus. There's no part for charts, so the plot is drawn by hand. On a phone the logbook is a
+narrower table, and not data_table's cards, so that its trips can still be compared down a column.
