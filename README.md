@@ -24,17 +24,36 @@ the next group.
   the piers are in two rows and the title goes. It shows two coaches where a wide window shows
   three, and just the newest notice.
 
+A day can be reviewed, and sailed again as practice.
+
+- **The boatyard reviews the day just played,** and the results review any day that was begun. Each
+  party has a row: its size, when it was due, what became of it, and its split in a way through.
+- **One that gave up "had a pair"** if one was in during the last millisecond of its patience.
+  Otherwise its row names the latest trip before then that took the last pair for its size.
+- **A way through** gives every party a split by which it could sail the moment that it's due, even
+  a party that gave up. It keeps your splits, in the order that you made them, for as long as any
+  can. The first that it can't keep is the **wrong turn**. When you made them doesn't matter.
+- **Sailing a day again** brings back its morning, and drops that day and the later ones. Each
+  review offers it, and so does the pause screen after today's first slice. Both ask first.
+- **The week is then practice** to its end, and never sets the best score.
+- **A hint** is only for practice. Its button, or H, aims the earliest party on a pier by a way
+  through that keeps all of today's splits. If there's none, it drops your aim and names the wrong
+  turn, until you aim again or that party goes.
+
 The browser keeps your best score, your settings and, from its first slice, the week that you're in.
 
 - **A week outlasts a reload or a closed tab,** with the same parties to come. It's saved at each
   slice, loss and arrival, and each second, so the clock goes back by less than one. It comes back
   paused if the day's clock had started, and an evening comes back as that evening.
-- **A new week opens** if nobody had been sliced, or if the kept one has ended, was abandoned, can't
-  be read or breaks the rules.
+- **A practice week is kept from the moment that it's chosen,** even if the week had ended.
+- **A new week opens** if none was kept, or if the kept one has ended, was abandoned, can't be read
+  or breaks the rules. It's the fixed first week only until you have a best score or have practiced,
+  so that a week that you've had hints for can't come round again for a score.
 - **If storage is full,** a notice says so once, and play goes on. A reload then finds the last save
-  that worked.
+  that worked, but never one from before the week became practice.
 - **Two tabs play separately,** and the last to save is kept. Ending or abandoning a week in one
-  doesn't erase a different week that the other has saved since.
+  doesn't erase a different week that the other has saved since. A practice week is a different one
+  from the week that it came from.
 
 The page is written in Stet, whose pages are experimental, and has only been tried in Chromium.
 It needs Node 22.15 or later, and the tests need Chromium too.
