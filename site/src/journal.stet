@@ -4,13 +4,14 @@ import json { Json }
 import ./harbor { Party, Split, advanced, out_of_patience }
 import ./pace { Step }
 import ./primes { Seats }
+import ./timetable { Day }
 import ./week { Trip, Week }
 
 // A `tick` is a step of the clock in which a party takes a pier or gives up, and a `lull` stands
 // for all the steps between two entries. Both are in milliseconds.
 pub type Entry = slice(pier: Int, cut: Int) | tick(Step) | lull(u32) | twin(Int)
 
-pub data Journal { seed: Int, entries: List<Entry> }
+pub data Journal { seed: Int, entries: List<Entry>, is_practice: Bool = false }
 pub Journal is Json { is_saved = true }
 
 // The week after this entry, or none if the entry breaks the rules.
@@ -47,11 +48,14 @@ pub type Logged { pub readonly week: Week, pub readonly journal: Journal }
   claim identical(replayed(@journal.seed, @journal.entries), some(@week))
 
 pub fn Logged.new(seed: Int) -> Logged {
+  claim not result.journal.is_practice
+
   Logged { week: Week(seed), journal: Journal { seed, entries: [] } }
 }
 
 pub fn replay(take journal: Journal) -> Logged? {
   claim identical(result?.week, replayed(journal.seed, journal.entries))
+  claim if result is some(kept) { kept.journal == journal }
 
   var played = Week(journal.seed)
   for done, entry in journal.entries {
@@ -69,12 +73,56 @@ pub proof fn comes_back(saved: Logged) {
   claim identical(replay(saved.journal)?.week, some(saved.week))
 }
 
-// From its first slice until it ends.
+// From its first slice, or from when it became practice, until it ends.
 pub fn Logged.is_under_way(self) -> Bool {
-  not @week.trips.is_empty() and @week.stage() is :open | :evening
+  (@journal.is_practice or not @week.trips.is_empty()) and @week.stage() is :open | :evening
 }
 
-// These three do to the week just what its own methods would.
+// What the week puts up for the best score.
+pub fn Logged.score(self) -> Int? {
+  claim (result is none) == (@journal.is_practice or @week.stage() is :open | :evening)
+
+  if @journal.is_practice or @week.stage() is :open | :evening { none } else { @week.carried() }
+}
+
+// The week as it stood when this day opened.
+pub fn Logged.morning_of(self, day: Day) -> Logged {
+  require Int(day) <= Int(@week.day)
+  claim is_opening(result, self, day)
+
+  var played = Week(@journal.seed), done = 0
+  while played.day != day {
+    invariant identical(replayed(@journal.seed, @journal.entries[..done]), some(played))
+
+    played = after(played, @journal.entries[done]) else panic("it has been played before")
+    done += 1
+  }
+
+  Logged { week: played, journal: Journal { ..@journal, entries: @journal.entries[..done] } }
+}
+
+// Whether `morning` is the first moment of `later` that was on this day.
+spec fn is_opening(morning: Logged, later: Logged, day: Day) -> Bool {
+  (seed, entries) = (later.journal.seed, later.journal.entries)
+  done = morning.journal.entries.size
+  morning.journal.seed == seed
+    and done <= entries.size
+    and morning.journal.entries == entries[..done]
+    and identical(replayed(seed, entries[..done]), some(morning.week))
+    and morning.week.day == day
+    and every earlier in 0..done { replayed(seed, entries[..earlier])?.day != day }
+}
+
+// Goes back to the morning of a day that has opened, and makes the week practice.
+pub fn Logged.sail_again(edit self, day: Day) {
+  require Int(day) <= Int(@week.day)
+  claim is_opening(self, old self, day) and @journal.is_practice
+
+  morning = @morning_of(day)
+  self = Logged { week: morning.week, journal: Journal { ..morning.journal, is_practice: true } }
+}
+
+// These three do to the week just what its own methods would, and practice stays practice.
 pub fn Logged.launch(edit self, split: Split) -> Trip? {
   spec sailed = after(old @week, :slice(split.pier, split.cut))
   claim if result is none {
@@ -82,6 +130,8 @@ pub fn Logged.launch(edit self, split: Split) -> Trip? {
   } else {
     identical(sailed, some(@week))
   }
+
+  claim @journal.is_practice == old @journal.is_practice
 
   trip = try @week.launch(split)
   @journal.entries.push(:slice(split.pier, split.cut))
@@ -96,6 +146,7 @@ pub fn Logged.advance(edit self, elapsed: Step) -> List<Party> {
   }
 
   claim @week.stars == max(old @week.stars - result.size, 0)
+  claim @journal.is_practice == old @journal.is_practice
 
   if is_stopped(@week) { return [] }
   spec before = @week
@@ -126,6 +177,7 @@ proof fn lulls_join(first: Week?, middle: Week, last: Week, a: u32, b: u32, whol
 
 pub fn Logged.open_next_day(edit self, twin: Seats) {
   claim identical(@week, after(old @week, :twin(twin)) else old @week)
+  claim @journal.is_practice == old @journal.is_practice
 
   if @week.stage() != :evening or not @week.fleet_seats().has(twin) { return }
   @week.open_next_day(twin)

@@ -1,4 +1,5 @@
-import ./week { known_seed, play_day_on_time, still_to_serve }
+import ./harbor { Harbor }
+import ./week { Loss, known_seed, play_day_on_time, still_to_serve }
 
 // A step of play. A cut is chosen from among those that can sail, if there are any.
 type Play =
@@ -135,4 +136,50 @@ pub fn careless_sunday() -> (Logged, Split) {
 
   wait_until(edit logged, 36_000)
   (logged, Split { pier: 1, cut: 5 })
+}
+
+fn standing(played: Week) -> (Day, Harbor, Int, List<Trip>, List<Loss>) {
+  (played.day, played.harbor, played.stars, played.trips, played.losses)
+}
+
+// Makes the first split that can sail, if there is one, and otherwise lets a frame go by.
+fn play_carelessly(edit logged: Logged) {
+  while logged.week.stage() == :open {
+    match splits(logged.week).first() {
+      some(split) => _ = logged.launch(split)
+      none => _ = logged.advance(1000)
+    }
+  }
+}
+
+test "sailing any day again gives back its morning, and the same twins bring the same days" (
+  seed: u32,
+  twins: [u8; 6],
+) {
+  set_time_limit(2m)
+  var logged = Logged(seed), mornings = List<Week>()
+  for twin in twins {
+    mornings.push(logged.week)
+    play_carelessly(edit logged)
+    if logged.week.stage() != :evening { break }
+    expect logged.score() is none
+    logged.open_next_day(logged.week.fleet_seats()[twin % 7])
+  }
+
+  expect logged.score() == logged.week.carried()
+  again = twins[5] % mornings.size
+  logged.sail_again(Day.all[again])
+  for day in again..mornings.size {
+    logged = replay(json.decode<Journal>(json.encode(logged.journal))) else panic("it was refused")
+    expect standing(logged.week) == standing(mornings[day]) and logged.is_under_way()
+    play_carelessly(edit logged)
+    expect logged.score() is none
+    logged.open_next_day(logged.week.fleet_seats()[twins[day] % 7])
+  }
+
+  expect not logged.is_under_way()
+}
+
+test "a journal from before there was practice isn't practice" {
+  expect not json.decode<Journal>(`{"seed":2096,"entries":[{"slice":[0,5]}]}`).is_practice
 }
