@@ -15,7 +15,7 @@ pub data Journal { seed: Int, entries: List<Entry>, is_practice: Bool = false }
 pub Journal is Json { is_saved = true }
 
 // The week after this entry, or none if the entry breaks the rules.
-fn after(take played: Week, entry: Entry) -> Week? {
+pub fn after(take played: Week, entry: Entry) -> Week? {
   match entry {
     :slice(pier, cut) => _ = try played.launch(Split { pier, cut })
     :tick(elapsed) => {
