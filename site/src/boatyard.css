@@ -1,6 +1,8 @@
 .boatyard { display: grid; gap: 0.9rem; width: min(100% - 1rem, 38rem); max-width: none; }
 .boatyard > * { margin: 0; }
 header { display: flex; align-items: center; justify-content: space-between; }
+footer { display: flex; flex-wrap: wrap; gap: 0.4rem; }
+footer .primary { flex: 1; }
 h3 { font: 700 1rem var(--font-sans); }
 
 .delivery {

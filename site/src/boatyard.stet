@@ -1,6 +1,7 @@
 // The evening's visit to the boatyard, where the fleet grows.
 import widgets/dialog
 import ./banner { Stars }
+import ./debrief { Debrief }
 import ./game
 import ./keys
 import ./lake { Sailboat }
@@ -9,6 +10,7 @@ import ./timetable { Day }
 
 pub view Boatyard(tomorrow: Day) {
   var twin: Seats? = none
+  var is_reviewing = false
   live trips = game.current.trips_today()
   live lost = game.current.lost_today()
   live new_boat = game.current.next_boat()
@@ -50,12 +52,18 @@ pub view Boatyard(tomorrow: Day) {
         </button>
       }
     </div>
-    <button
-      class="primary"
-      disabled={@twin is none}
-      on.click={if @twin is some(seats) { game.open_next_day(seats) }}
-    >
-      "Open on {tomorrow.title}"
-    </button>
+    <footer>
+      <button
+        class="primary"
+        disabled={@twin is none}
+        on.click={if @twin is some(seats) { game.open_next_day(seats) }}
+      >
+        "Open on {tomorrow.title}"
+      </button>
+      <button on.click={@is_reviewing = true}>"Review {game.current.day.title}"</button>
+    </footer>
   </dialog.AlertDialog>
+  if @is_reviewing {
+    <Debrief day={game.current.day} on.close={@is_reviewing = false}/>
+  }
 }

@@ -5,8 +5,10 @@ import ./harbor { Party, Split, pier_count }
 import ./journal { Logged }
 import ./pace { Step, longest_frame }
 import ./primes { Seats }
+import ./review { Review }
 import ./saved
 import ./sound
+import ./timetable { Day }
 import ./warning { Warning }
 import ./week { Stage }
 
@@ -117,6 +119,8 @@ pub fn open_next_day(twin: Seats) {
   keep_week()
   resume()
 }
+
+pub fn review_of(day: Day) -> Review { review.of(@logged, day) }
 
 pub fn start_over() {
   if @logged.is_under_way() { saved.forget_week(@logged.journal) }

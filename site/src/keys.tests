@@ -48,7 +48,7 @@ test "Escape calls off a drag" {
   expect waiting(tab) == ["24", "18", "20"]
 }
 
-type Screen = lake | pause | boatyard | results
+type Screen = lake | pause | boatyard | results | review
 
 test "M mutes and unmutes on every screen, wherever the focus is" {
   set_time_limit(2m)
@@ -59,11 +59,20 @@ test "M mutes and unmutes on every screen, wherever the focus is" {
     :pause => tab.press("p")
     :boatyard => play_first_tuesday(tab)
     :results => lose_first_tuesday(tab)
+    :review => {
+      play_first_tuesday(tab)
+      tab.click("Review Tuesday")
+    }
   }
 
   tab.press("m")
   expect tab.stored(:local, "muted") == "false"
-  tab.click(css(if screen == :lake { ".advice" } else { "h2" }))
+  tab.click(css(match screen {
+    :lake => ".advice"
+    :review => ".review h2"
+    else => "h2"
+  }))
+
   tab.press("m")
   expect tab.stored(:local, "muted") == "true"
 }

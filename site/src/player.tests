@@ -122,3 +122,38 @@ pub fn play_days_on_time(tab: BrowserTab, twins: [Seats]) -> List<Move> {
 
   play_day_on_time(edit rehearsal)
 }
+
+// Slices the parties on the piers in turn, once these are the ones who are waiting.
+pub fn serve_coach(tab: BrowserTab, sizes: List<Text>, cuts: [Int]) {
+  expect becomes_true(2m, () => waiting(tab) == sizes)
+  for pier, people in cuts { key_in(tab, pier, people) }
+}
+
+// Plays the first Tuesday by its one way through.
+pub fn play_sound_tuesday(tab: BrowserTab) {
+  serve_coach(tab, ["24", "18", "20"], [5, 7, 3])
+  serve_coach(tab, ["24", "30", "16"], [7, 11, 3])
+  wait(2s)
+}
+
+// The same, but the 20 is left to give up.
+pub fn play_tuesday_but_one(tab: BrowserTab) {
+  serve_coach(tab, ["24", "18", "20"], [5, 7])
+  serve_coach(tab, ["24", "30", "16"], [7, 11, 3])
+  wait(2s)
+}
+
+// An untimed week up to Wednesday evening, on which 24 = 7 + 17 loses the 20 and the 14.
+pub fn play_careless_wednesday(tab: BrowserTab) {
+  tab.click("Untimed")
+  play_sound_tuesday(tab)
+  tab.click("Twin the 7")
+  tab.click("Open on Wednesday")
+  serve_coach(tab, ["24", "24", "20", "14"], [11, 7])
+  serve_coach(tab, ["18", "20", "42", "18"], [5, 3, 19, 7])
+  wait(2s)
+}
+
+pub fn review_column(tab: BrowserTab, column: Int) -> List<Text> {
+  tab.texts(css(".review td:nth-child({column})"))
+}

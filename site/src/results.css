@@ -16,4 +16,5 @@
 header { display: flex; flex-wrap: wrap; gap: 0.8rem; align-items: center; justify-content: space-between; }
 p { margin: 0; }
 .footnote { padding-top: 0.8rem; border-top: 1px solid #12303c22; color: #4d6670; font-size: 0.85rem; text-align: center; text-wrap: balance; }
+.reviews { display: grid; grid-template-columns: repeat(auto-fill, minmax(8.4rem, 1fr)); gap: 0.4rem; }
 .best { color: var(--water); font-weight: 700; }

@@ -1,9 +1,11 @@
 // The end of the week.
 import widgets/tabs
+import ./debrief { Debrief }
 import ./game
 import ./logbook { Logbook }
 import ./plot { Plot }
 import ./saved
+import ./timetable { Day }
 
 table Sheet | label: Str {
   plot      | "Plot"
@@ -12,6 +14,7 @@ table Sheet | label: Str {
 
 pub view Results() {
   var sheet = Sheet.plot
+  var reviewing: Day? = none
   live played = game.current
 
   <section class="results" aria-label="Results" tabindex="-1" autofocus>
@@ -38,6 +41,11 @@ pub view Results() {
       </div>
       <button class="primary" on.click={game.start_over()}>"Sail a new week"</button>
     </header>
+    <div class="reviews">
+      for day in Day.all[..Int(@played.day) + 1] {
+        <button class="small" on.click={@reviewing = day}>"Review {day.title}"</button>
+      }
+    </div>
     <tabs.Tabs
       id="sheets"
       aria-label="Your splits"
@@ -58,4 +66,5 @@ pub view Results() {
       "Nobody has proved it yet, so this lake only books parties that its fleet can carry."
     </p>
   </section>
+  if @reviewing is some(day) { <Debrief day={day} on.close={@reviewing = none}/> }
 }

@@ -1,0 +1,71 @@
+// The review of a day, as a dialog over the boatyard or the results.
+import fields
+import extra/data_table { column }
+import widgets/dialog
+import ./game
+import ./keys
+import ./review { Review, Row }
+import ./timetable { Day }
+import ./way
+
+data Line { id: Int, size: Int, due: Text, fate: Text, reason: Text, way: Text }
+Line is fields.Fields
+
+pub view Debrief(day: Day, on.close) {
+  live reviewed = game.review_of(day)
+  live lines = @reviewed.rows.map(line)
+  live columns = [
+    column("size", "Party", sortable: false, numeric: true),
+    column("due", "Due", sortable: false, numeric: true),
+    column("fate", "What happened", sortable: false),
+    column("way", "A way through", sortable: false),
+  ]
+  live table = data_table.table(@lines, row => "{row.id}", @columns)
+
+  <dialog.Dialog
+    class="review"
+    aria-label="Review of {day.title}"
+    on.close={on.close()}
+    on.keydown={keys.press_in_dialog(event)}
+  >
+    <header>
+      <h2>"{day.title} in review"</h2>
+      <p class="verdict">{verdict(@reviewed)}</p>
+    </header>
+    <data_table.Table table={@table} class="parties" label="{day.title}'s parties" cards={false}>
+      view cell(row, field) {
+        {@table.cell_text(row, field)}
+        if field == "fate" {
+          if not row.reason.is_empty() { " " <small>{row.reason}</small> }
+          if @reviewed.wrong_turn?.party.id == row.id { " " <b class="wrong-turn">"Wrong turn"</b> }
+        }
+      }
+    </data_table.Table>
+    <footer>
+      <button class="primary" autofocus on.click={on.close()}>"Close"</button>
+    </footer>
+  </dialog.Dialog>
+}
+
+fn verdict(reviewed: Review) -> Text {
+  choice = reviewed.wrong_turn else return "Your splits were sound."
+  "Once {choice.equation()} had sailed, somebody had to wait."
+}
+
+fn line(row: Row) -> Line {
+  (fate, reason): (Text, Text) = match row.fate {
+    :sailed(small) => ("Sailed in {way.sum(row.party, small)}", "")
+    :had_pair => ("Gave up", "Had a pair")
+    :lost_pair(choice) => ("Gave up", "{choice.equation()} took its last pair")
+    :unserved => ("Left when the stars ran out", "")
+  }
+
+  Line {
+    id: row.party.id,
+    size: row.party.size,
+    due: "{row.party.due_at / 1000} s",
+    fate,
+    reason,
+    way: way.sum(row.party, row.way),
+  }
+}
