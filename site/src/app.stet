@@ -9,6 +9,7 @@ import ./keys
 import ./lake { Lake }
 import ./pause { Pause }
 import ./piers { Piers }
+import ./practice { PracticeBar }
 import ./results { Results }
 import ./road { Road }
 
@@ -22,6 +23,7 @@ view Page() {
     if game.is_over {
       <Results/>
     } else {
+      if game.is_practice { <PracticeBar/> }
       <Lake/>
       <Piers/>
       <Road/>

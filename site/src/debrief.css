@@ -14,7 +14,6 @@
 header { display: flex; flex-wrap: wrap; gap: 0.2rem 1rem; align-items: baseline; justify-content: space-between; }
 .verdict { margin: 0; color: var(--water); font-weight: 700; }
 footer { display: flex; justify-content: space-between; }
-footer .primary { margin-left: auto; }
 
 .parties { min-height: 0; margin-inline: 0; }
 .parties :global(table) { min-width: 0; table-layout: auto; }

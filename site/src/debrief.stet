@@ -4,6 +4,7 @@ import extra/data_table { column }
 import widgets/dialog
 import ./game
 import ./keys
+import ./practice { SailAgain }
 import ./review { Review, Row }
 import ./timetable { Day }
 import ./way
@@ -42,6 +43,7 @@ pub view Debrief(day: Day, on.close) {
       }
     </data_table.Table>
     <footer>
+      <SailAgain day={day}/>
       <button class="primary" autofocus on.click={on.close()}>"Close"</button>
     </footer>
   </dialog.Dialog>

@@ -18,8 +18,9 @@ const first_seed = 2096
 data Aim { party_id: Int, split: Split }
 pub data Departure { party: Party, split: Split }
 
-var logged = kept_week() else if saved.best == 0 { Logged(first_seed) } else { random_week() }
+var logged = kept_week() else if saved.is_newcomer { Logged(first_seed) } else { random_week() }
 pub live current = @logged.week
+pub live is_practice = @logged.journal.is_practice
 
 // A week that comes back in the middle of a day waits for the player.
 pub var is_paused = @logged.week.stage() == :open and @logged.week.harbor.has_launched()
@@ -122,6 +123,16 @@ pub fn open_next_day(twin: Seats) {
 
 pub fn review_of(day: Day) -> Review { review.of(@logged, day) }
 
+pub fn sail_again(day: Day) {
+  // If storage is full, a reload mustn't find this week from before it was practice.
+  if not @is_practice { saved.forget_week(@logged.journal) }
+  saved.record_practice()
+  @logged.sail_again(day)
+  @departures = []
+  keep_week()
+  resume()
+}
+
 pub fn start_over() {
   if @logged.is_under_way() { saved.forget_week(@logged.journal) }
   @logged = random_week()
@@ -146,9 +157,9 @@ fn keep_week() {
 
 // This doesn't wait for the results to show, since the player may not.
 task keep_score {
-  run while @current.stage() is :finished | :ruined
+  run while @logged.score() is not none
 
-  saved.record_score(@current.carried())
+  if @logged.score() is some(carried) { saved.record_score(carried) }
 }
 
 task keep_time {

@@ -2,5 +2,5 @@
 .pause > * { margin: 0; }
 ul { display: grid; gap: 0.6rem; padding: 0; list-style: none; }
 b { display: block; }
-footer { display: flex; justify-content: space-between; }
+footer { display: flex; flex-wrap: wrap; gap: 0.4rem; justify-content: space-between; }
 .key-list { display: grid; grid-template-columns: repeat(auto-fit, minmax(8rem, 1fr)); gap: 0 1.5rem; }

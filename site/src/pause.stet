@@ -3,6 +3,7 @@ import widgets/dialog
 import widgets/shortcuts
 import ./game
 import ./keys
+import ./practice { SailAgain }
 import ./timetable { trip_time }
 
 pub view Pause() {
@@ -35,6 +36,7 @@ pub view Pause() {
     <shortcuts.Sheet class="key-list" commands={keys.commands}/>
     <footer>
       <button class="ghost" on.click={await abandon_week()}>"Start a new week"</button>
+      if game.current.harbor.has_launched() { <SailAgain day={game.current.day}/> }
       <button class="primary" autofocus on.click={game.resume()}>"Back to the lake"</button>
     </footer>
   </dialog.Dialog>

@@ -157,3 +157,9 @@ pub fn play_careless_wednesday(tab: BrowserTab) {
 pub fn review_column(tab: BrowserTab, column: Int) -> List<Text> {
   tab.texts(css(".review td:nth-child({column})"))
 }
+
+// From a review or the pause screen.
+pub fn sail_again(tab: BrowserTab, day: Str) {
+  tab.click("Sail {day} again")
+  tab.click("Sail it again")
+}

@@ -4,6 +4,7 @@ import ./debrief { Debrief }
 import ./game
 import ./logbook { Logbook }
 import ./plot { Plot }
+import ./practice { PracticeBadge }
 import ./saved
 import ./timetable { Day }
 
@@ -32,7 +33,14 @@ pub view Results() {
           "and {@played.losses.size.with_noun("party", "parties")} gave up."
         </p>
         <p class="best">
-          if @played.carried() >= saved.best {
+          if game.is_practice {
+            <PracticeBadge/>
+            if saved.best == 0 {
+              " This week doesn't count for a score."
+            } else {
+              " Your best is {saved.best.with_commas()}."
+            }
+          } else if @played.carried() >= saved.best {
             "That's your best yet."
           } else {
             "Your best is {saved.best.with_commas()}."

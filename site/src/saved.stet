@@ -7,12 +7,17 @@ import ./journal { Journal }
 live best_slot = storage.slot("best", 0)
 live untimed_slot = storage.slot("untimed", false)
 live muted_slot = storage.slot("muted", false)
+live practiced_slot = storage.slot("practiced", false, shows_notice: false)
 
-// The most people carried in a week that was played to its end.
+// The most people carried in a week that was played to its end, and wasn't practice.
 pub live best = @best_slot.value
 pub live is_untimed = @untimed_slot.value
 pub live is_muted = @muted_slot.value
 
+// The first week is always the same, so it can't come round for a score once it may have had hints.
+pub live is_newcomer = @best == 0 and not @practiced_slot.value
+
+pub fn record_practice() { @practiced_slot.set(true) }
 pub fn record_score(carried: Int) { @best_slot.change(it => it = max(it, carried)) }
 pub fn set_untimed(is_on: Bool) { @untimed_slot.set(is_on) }
 pub fn toggle_muted() { @muted_slot.set(not @is_muted) }
@@ -36,5 +41,8 @@ pub fn keep_week(kept: Journal) {
 
 // This spares a different week that another tab has kept since.
 pub fn forget_week(ended: Journal) {
-  if kept_week()?.seed == ended.seed { _ = Storage.set(:local, week_key, none) }
+  kept = kept_week() else return
+  if kept.seed == ended.seed and kept.is_practice == ended.is_practice {
+    _ = Storage.set(:local, week_key, none)
+  }
 }

@@ -1,0 +1,21 @@
+.practice {
+  padding: 0.2rem 0.7rem;
+  border-radius: 1rem;
+  background: var(--ink);
+  color: var(--left);
+  font: 700 0.9rem / 1.3 var(--font-sans);
+}
+
+.practice-bar {
+  z-index: 1;
+  display: flex;
+  gap: 0.5rem;
+  align-items: center;
+  align-self: start;
+  height: 2.4rem;
+  margin: 0 0 -2.4rem max(1rem, 50% - 36rem);
+}
+
+@media (width < 700px), (width < 1000px) and (height < 500px) {
+  .practice-bar { margin-left: 0.6rem; }
+}

@@ -1,0 +1,29 @@
+// The way into a practice week, and what shows that it is one.
+import widgets/dialog
+import ./game
+import ./timetable { Day }
+
+pub view SailAgain(day: Day) {
+  <button on.click={await ask(day)}>"Sail {day.title} again"</button>
+}
+
+fn ask(day: Day) {
+  change = if game.is_practice { "stay" } else { "become" }
+  is_accepted = await dialog.confirm(
+    "Sail {day.title} again?",
+    detail: "The week will {change} practice, which has hints but can't set your best score. "
+      + "All that you've sailed since {day.title} morning will be undone.",
+    accept: "Sail it again",
+  )
+
+  if is_accepted { game.sail_again(day) }
+}
+
+pub view PracticeBadge() {
+  <b class="practice">"Practice"</b>
+}
+
+// This floats over the scenery, so it takes no room from the rest of a phone's screen.
+pub view PracticeBar() {
+  <div class="practice-bar"><PracticeBadge/></div>
+}
