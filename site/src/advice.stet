@@ -3,9 +3,11 @@ import ./cut
 import ./harbor { Harbor, Party, Split }
 import ./pace { Pace }
 import ./warning { Warning }
+import ./way { Choice }
 
-pub fn line(today: Harbor, proposal: Split?, clock_pace: Pace) -> Text {
+pub fn line(today: Harbor, proposal: Split?, wrong_turn: Choice?, clock_pace: Pace) -> Text {
   if proposal is some(split) { return verdict(today, split) }
+  if wrong_turn is some(choice) { return "Since {choice.equation()}, somebody has to wait." }
   if not today.has_launched() {
     return "Slice a party where both sides fill a boat. The clock starts when you do."
   }

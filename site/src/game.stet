@@ -2,6 +2,7 @@
 import widgets/toasts
 import ./cut
 import ./harbor { Party, Split, pier_count }
+import ./hint { DeadEnd }
 import ./journal { Logged }
 import ./pace { Step, longest_frame }
 import ./primes { Seats }
@@ -10,6 +11,7 @@ import ./saved
 import ./sound
 import ./timetable { Day }
 import ./warning { Warning }
+import ./way { Choice }
 import ./week { Stage }
 
 // A first week opens with parties of 24, 18 and 20, which can all sail in just one way.
@@ -26,6 +28,7 @@ pub live is_practice = @logged.journal.is_practice
 pub var is_paused = @logged.week.stage() == :open and @logged.week.harbor.has_launched()
 pub var departures: List<Departure> = []
 var aim: Aim? = none
+var dead_end: DeadEnd? = none
 
 // The piers that have only just changed or been uncovered, oldest first.
 var unseen: List<Int> = []
@@ -47,6 +50,12 @@ pub live proposal: Split? = match @aim {
   else => none
 }
 
+// What the last hint said, until there's another aim or its party goes.
+pub live wrong_turn: Choice? = match @dead_end {
+  some(told) if @current.harbor.waiting().has(told.party) => told.wrong_turn
+  else => none
+}
+
 pub live warned: Warning = match @proposal {
   some(split) => warning.of(@current.harbor, split)
   none => Warning {}
@@ -55,6 +64,22 @@ pub live warned: Warning = match @proposal {
 pub fn aim_at(split: Split) {
   party = @current.harbor.party_on(split.pier) else return
   @aim = Aim { party_id: party.id, split }
+  @dead_end = none
+}
+
+pub fn give_hint() {
+  if @is_paused { return }
+  given = hint.of(@logged) else return
+  match given {
+    :aim(split) => {
+      aim_at(split)
+      Window.focus("party-{split.pier}")
+    }
+    :dead_end(told) => {
+      @aim = none
+      @dead_end = told
+    }
+  }
 }
 
 // The keys begin at the middle, and then step between the odd cuts.
@@ -112,6 +137,7 @@ pub fn pause() { @is_paused = true }
 pub fn resume() {
   @is_paused = false
   @aim = none
+  @dead_end = none
   give_time_to_see(List.filled_by(pier_count, pier => pier))
 }
 

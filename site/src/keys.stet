@@ -3,13 +3,14 @@ import widgets/shortcuts { Command }
 import ./game
 import ./saved
 
-pub type Action = pick_pier(Int) | pause | mute
+pub type Action = pick_pier(Int) | hint | pause | mute
 
 pub const commands: List<Command<Action>> = [
   Command { id: :pick_pier(0), label: "First pier", keys: "1" },
   Command { id: :pick_pier(1), label: "Second pier", keys: "2" },
   Command { id: :pick_pier(2), label: "Third pier", keys: "3" },
   Command { id: :pick_pier(3), label: "Fourth pier", keys: "4" },
+  Command { id: :hint, label: "Practice hint", keys: "h" },
   Command { id: :pause, label: "Pause", keys: "p" },
   Command { id: :mute, label: "Mute", keys: "m" },
 ]
@@ -23,6 +24,7 @@ pub fn press(event: KeyEvent) {
       Window.focus("party-{pier}")
       game.nudge(pier, 0)
     }
+    :hint => game.give_hint()
     :pause => game.pause()
     :mute => saved.toggle_muted()
   }

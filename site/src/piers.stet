@@ -10,7 +10,7 @@ import ./warning { Mark }
 pub view Piers() {
   <section class="piers" aria-label="Piers">
     <p class="advice" role="status">
-      {advice.line(game.current.harbor, game.proposal, game.clock_pace)}
+      {advice.line(game.current.harbor, game.proposal, game.wrong_turn, game.clock_pace)}
     </p>
     for pier, place in game.current.harbor.piers key pier {
       <div class="pier">

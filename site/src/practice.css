@@ -16,6 +16,9 @@
   margin: 0 0 -2.4rem max(1rem, 50% - 36rem);
 }
 
+.hint { border-color: var(--ink); background: var(--paper); color: var(--ink); font-weight: 700; }
+.hint:hover { background: var(--left); }
+
 @media (width < 700px), (width < 1000px) and (height < 500px) {
   .practice-bar { margin-left: 0.6rem; }
 }

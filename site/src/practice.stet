@@ -1,4 +1,5 @@
-// The way into a practice week, and what shows that it is one.
+// The way into a practice week, and what it adds to the lake.
+import icons { Icon }
 import widgets/dialog
 import ./game
 import ./timetable { Day }
@@ -25,5 +26,11 @@ pub view PracticeBadge() {
 
 // This floats over the scenery, so it takes no room from the rest of a phone's screen.
 pub view PracticeBar() {
-  <div class="practice-bar"><PracticeBadge/></div>
+  <div class="practice-bar">
+    <PracticeBadge/>
+    <button class="hint" aria-keyshortcuts="H" on.click={game.give_hint()}>
+      <Icon name={icons.lightbulb}/>
+      "Hint"
+    </button>
+  </div>
 }

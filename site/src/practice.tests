@@ -1,9 +1,10 @@
-// Tests of sailing a day again, and of the practice week that follows.
+// Tests of sailing a day again, and of the practice week that follows, with its hints.
 import test_tabs { BrowserTab, becomes_true, css, open_tab, wait }
 import ./journal { morning_after }
 import ./player {
-  boats_in, key_in, lose_first_tuesday, open_kept, open_quick_tab, play_careless_wednesday,
-  play_moves, play_sound_tuesday, sail_again, stars, waiting,
+  advice_line, party, serve_coach, boats_in, key_in, key_to, lose_first_tuesday, open_kept,
+  open_quick_tab, play_careless_wednesday, play_moves, play_sound_tuesday, sail_again, stars,
+  waiting,
 }
 import ./primes { Seats }
 import ./week { play_day_on_time }
@@ -131,4 +132,123 @@ test "abandoning a week in one tab spares the practice that another has made of 
   second.click("Abandon it")
   first.reload()
   expect score(first) == ["Tuesday", "0", "Practice"] and waiting(first) == ["24", "18", "20"]
+}
+
+fn cut_shown(tab: BrowserTab) -> List<Text> { tab.texts(css(".count")) }
+
+test "only a practice week has hints" {
+  tab = open_quick_tab()
+  for is_practice in [false, true] {
+    key_in(tab, 1, 7)
+    tab.press("h")
+    expect tab.is_visible("Hint") == is_practice
+    expect cut_shown(tab) == if is_practice { ["5", "19"] } else { [] }
+    practice_first_tuesday(tab)
+  }
+
+  tab.press("p")
+  tab.click("Start a new week")
+  tab.click("Abandon it")
+  tab.press("h")
+  expect not tab.is_visible("Hint") and cut_shown(tab) == []
+}
+
+test "H and Enter serve a whole Wednesday, and Thursday is the same as with no second try" {
+  set_time_limit(2m)
+  tab = open_quick_tab()
+  play_careless_wednesday(tab)
+  tab.click("Review Wednesday")
+  sail_again(tab, "Wednesday")
+  for _ in 0..8 {
+    expect becomes_true(1m, () => waiting(tab) != [])
+    tab.press("h")
+    tab.press("enter")
+  }
+
+  wait(2s)
+  expect tab.texts(css(".summary")) == ["8 parties sailed, with 180 people. Nobody gave up."]
+  tab.click("Twin the 3")
+  tab.click("Open on Thursday")
+  expect score(tab) == ["Thursday", "312", "Practice"] and waiting(tab) == ["20", "14", "28", "26"]
+}
+
+test "a hint only aims, and after a wrong turn it names that instead" {
+  set_time_limit(2m)
+  tab = open_quick_tab()
+  lose_first_tuesday(tab)
+  tab.click("Review Tuesday")
+  sail_again(tab, "Tuesday")
+  tab.reload()
+  tab.press("h")
+  wait(5s)
+  expect advice_line(tab) == "24 = 5 + 19 fills two boats, and strands nobody who's waiting."
+  expect cut_shown(tab) == ["5", "19"] and score(tab) == ["Tuesday", "0", "Practice"]
+  tab.press("enter")
+  for (pier, people) in [(1, 7), (2, 3)] { key_in(tab, pier, people) }
+  wait(2s)
+  tab.press("h")
+  expect advice_line(tab) == "Skipping ahead to the next coach…"
+  serve_coach(tab, ["24", "30", "16"], [])
+  key_to(tab, 1, 13)
+  expect tab.count(css(".warned")) == 0
+  tab.press("enter")
+
+  // The hint takes the place of an aim, and gives way to the next.
+  for _ in 0..2 {
+    tab.press("3")
+    expect advice_line(tab).starts_with("16 = ")
+    tab.press("h")
+    expect advice_line(tab) == "Since 30 = 13 + 17, somebody has to wait." and cut_shown(tab) == []
+  }
+
+  practice_first_tuesday(tab)
+  expect advice_line(tab).starts_with("Slice a party")
+  tab.press("h")
+  expect cut_shown(tab) == ["5", "19"]
+}
+
+test "the Hint button takes the aim from another pier, and leaves Enter to slice it" {
+  tab = open_quick_tab()
+  key_in(tab, 0, 5)
+  practice_first_tuesday(tab)
+  wait(1s)
+  tab.press("3")
+  match each("click", "enter", "space") {
+    "click" => tab.click("Hint")
+    key => tab.press_in("Hint", key)
+  }
+
+  expect cut_shown(tab) == ["5", "19"] and tab.is_focused(party(0)) and waiting(tab).size == 3
+  tab.press("enter")
+  expect waiting(tab) == ["18", "20"]
+}
+
+test "H does nothing in a dialog" {
+  tab = open_quick_tab()
+  key_in(tab, 0, 5)
+  practice_first_tuesday(tab)
+  tab.press("p")
+  tab.press("h")
+  expect cut_shown(tab) == []
+  tab.click("Back to the lake")
+  expect cut_shown(tab) == []
+}
+
+test "a hint whose boat is out is an ordinary aim, and the advice on a wrong turn goes with its party" {
+  tab = open_quick_tab()
+  key_in(tab, 0, 5)
+  practice_first_tuesday(tab)
+  for (pier, people) in [(1, 7), (2, 3)] { key_in(tab, pier, people) }
+  wait(40s)
+  key_in(tab, 0, 5)
+  serve_coach(tab, ["24", "30", "16"], [7])
+  tab.press("h")
+  tab.press("enter")
+  expect advice_line(tab).starts_with("30 = 11 + 19 can't sail. The 19 is back in ")
+  expect becomes_true(1m, () => boats_in(tab).has("5"))
+  key_in(tab, 2, 5)
+  tab.press("h")
+  expect advice_line(tab) == "Since 16 = 5 + 11, somebody has to wait."
+  expect becomes_true(1m, () => waiting(tab) == [])
+  expect advice_line(tab) == "That's everybody for today."
 }
