@@ -41,9 +41,13 @@ main.over { background: linear-gradient(var(--sky) 5rem, var(--glow) 19rem, var(
 .on-sunday { --sky: #dcb8d6; --glow: #ffab85; --sun: 80px 80px; }
 
 h2 { margin: 0; font: italic 700 1.9rem / 1.2 var(--font-heading); }
+dialog > h2:has(+ p) { margin-bottom: 1rem; }
 dialog { background: var(--paper); color: var(--ink); }
 .toasts { --toasts-inset: 4.2rem 1rem auto auto; }
 .over .toasts { --toasts-inset: auto 1rem 1rem auto; }
+
+/* A review says who gave up, and the notices of that would cover its rows or its buttons. */
+main:has(.review) .toasts { visibility: hidden; }
 
 /*
   The sheets in src/ share two queries. This one is for a phone either way up, and the one that
@@ -54,6 +58,11 @@ dialog { background: var(--paper); color: var(--ink); }
   .toasts { --toasts-inset: 4.2rem 0.4rem auto auto; gap: 0; }
   .toast { padding-block: 0.2rem; font-size: 0.8rem; }
   .toast:not(:last-child) { position: absolute; opacity: 0; pointer-events: none; }
+}
+
+/* Where a notice is as wide as the window, it goes below a practice week's Hint button. */
+@media (width < 640px) {
+  main:has(.practice-bar) .toasts { --toasts-inset: 6.2rem 0.4rem auto auto; }
 }
 
 @media (640px <= width < 1000px) and (height < 500px) {

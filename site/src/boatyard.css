@@ -32,3 +32,17 @@ h3 { font: 700 1rem var(--font-sans); }
 .choice small { color: var(--paper); }
 .choice:hover { background: var(--deep-water); }
 .choice[aria-pressed="true"] { background: var(--ink); --sail: var(--left); }
+
+/* Every button shows without scrolling, even with Saturday's eleven sizes to choose from. */
+@media (width < 700px), (height < 680px) {
+  .boatyard { gap: 0.6rem; max-height: calc(100dvh - 1rem); padding: 0.8rem; }
+  h2 { font-size: 1.4rem; }
+  .delivery { grid-template-columns: 2.8rem 1fr; gap: 0.7rem; padding: 0.4rem 0.7rem; }
+  .delivery b { font-size: 1rem; }
+  .choices { grid-template-columns: repeat(auto-fill, minmax(3.1rem, 1fr)); gap: 0.25rem; }
+  .choice { padding-inline: 0.2rem; white-space: nowrap; }
+}
+
+@media (640px <= width) and (height < 680px) {
+  .boatyard { width: min(100% - 1rem, 42rem); }
+}

@@ -123,6 +123,13 @@ pub fn morning_after(twins: [Seats]) -> Logged {
   logged
 }
 
+// The same week on the evening before that, with the last twin still to choose.
+pub fn evening_after(twins: [Seats]) -> Logged {
+  var kept = morning_after(twins).journal
+  _ = kept.entries.pop()
+  replay(kept) else panic("it was refused")
+}
+
 // A Sunday with 68, 16, 30 and 60 on the piers, 18 and 54 on a coach that's here, and a coach of
 // four next. Its split, 16 = 5 + 11, strands the 30 and the 18. The rest have no pair already.
 pub fn careless_sunday() -> (Logged, Split) {

@@ -1,11 +1,13 @@
 // Tests of what a phone shows, upright and on its side.
-import test_tabs { BoundingBox, BrowserTab, css, wait }
+import test_tabs { BoundingBox, BrowserTab, becomes_true, css, wait }
 import ./cut { shortest_line }
 import ./harbor { Harbor, Split }
-import ./journal { Logged, careless_sunday, morning_after, splits, wait_until }
-import ./player { key_in, key_to, open_kept }
+import ./journal { Logged, careless_sunday, evening_after, morning_after, splits, wait_until }
+import ./player { advice_line, key_in, key_to, open_kept, review_column }
 import ./primes { Seats }
 import ./warning
+import ./way { every_way }
+import ./week { still_to_serve }
 
 with test_tabs
 
@@ -18,10 +20,10 @@ fn is_within(box: BoundingBox, width: Int, height: Int) -> Bool {
     and box.y + box.height <= F64(height) + 0.5
 }
 
-const everything = ".day, .carried, .stars, .controls > *, .moored .sailboat, .marker, .advice, .pier, .sign, .crowd, .tag, .count, .coach, .mark"
+const everything = ".day, .carried, .stars, .controls > *, .moored .sailboat, .marker, .advice, .pier, .sign, .crowd, .tag, .count, .coach, .mark, .practice, .hint"
 
 // The words and figures, and the ring that counts down a party's patience.
-const figures = ".day b, .carried b, .stars, .controls > *, .moored text, .marker > *, .advice, .sign, .tag, .count, .due, .coach b, .toast:last-child"
+const figures = ".day b, .carried b, .stars, .controls > *, .moored text, .marker > *, .advice, .sign, .tag, .count, .due, .coach b, .toast:last-child, .practice, .hint"
 
 fn overlaps(boxes: [BoundingBox]) -> List<(BoundingBox, BoundingBox)> {
   var found = List<(BoundingBox, BoundingBox)>()
@@ -122,6 +124,7 @@ test "on a Sunday with a coach of four next, a phone shows the marks and a long 
 test "on a phone, the notices that parties have given up cover nothing" {
   set_time_limit(5m)
   var kept = morning_after(twins)
+  if each(false, true) { kept.sail_again(:sunday) }
   _ = kept.launch(splits(kept.week)[0])
   wait_until(edit kept, 21_500)
   tab = open_kept(kept)
@@ -162,4 +165,82 @@ test "on a phone, the logbook shows every column whole, without a sideways scrol
       expect tab.texts(css("tbody tr")).has(row)
     }
   }
+}
+
+test "on a practice Sunday, a tap on Hint shows its cut, with all that a phone showed before" {
+  set_time_limit(5m)
+  var kept = morning_after(twins)
+  kept.sail_again(:sunday)
+  expect every_way(kept.week.fleet_seats(), still_to_serve(kept.week)).any(way => way[0] == 11)
+  tab = open_kept(kept)
+  for (width, height) in phones {
+    tab.resize(width, height)
+    wait(1s)
+    tab.tap("Hint")
+    wait(250ms)
+    check_window(tab, kept.week.harbor, width, height)
+    expect tab.texts(css(".practice, .hint, .count")) == ["Practice", "Hint", "11", "37"]
+    expect advice_line(tab) == "48 = 11 + 37 fills two boats, and strands nobody who's waiting."
+    tab.press("escape")
+  }
+
+  // A finger on the hint's cut then slices it.
+  line = tab.bounding_box(player.party(0))
+  tab.finger_down(player.party(0), line.width * 11.0 / 48.0, 30.0)
+  tab.finger_up()
+  expect tab.texts(css(".marker b")) == ["11", "37"]
+}
+
+test "on a phone, Sunday's review has all 20 rows and its buttons, without a sideways scroll" {
+  set_time_limit(5m)
+  tab = open_kept(careless_sunday().0)
+  tab.click("Untimed")
+  expect becomes_true(2m, () => tab.count(css(".results")) == 1)
+  for (width, height) in phones {
+    tab.resize(width, height)
+    expect not tab.overflows_horizontally(css("html, .results, .reviews button"))
+    tab.tap("Review Sunday")
+    wait(1s)
+    expect review_column(tab, 1).size == 20 and tab.count(css(".wrong-turn")) == 1
+    expect tab.has_text(css(".review"), "took its last pair")
+    expect not tab.overflows_horizontally(css("html, .review, .review div, .review :is(th, td)"))
+    check_in_view(tab, ".review, .verdict, .review footer button", 4, width, height)
+
+    // The keys can scroll to the last row too.
+    for _ in 0..2 { tab.press("shift+tab") }
+    tab.press("end")
+    wait(1s)
+    check_in_view(tab, ".review tbody tr:last-child", 1, width, height)
+    tab.tap("Close")
+    wait(1s)
+  }
+}
+
+fn check_in_view(tab: BrowserTab, selector: Str, count: Int, width: Int, height: Int) {
+  boxes = tab.bounding_boxes(css(selector))
+  expect boxes.size == count and boxes.filter(box => not is_within(box, width, height)) == []
+}
+
+test "on every evening, all of the boatyard's buttons show without scrolling" {
+  set_time_limit(5m)
+  evening = each(1..6)
+  tab = open_kept(evening_after(twins[..evening]))
+  for (width, height) in phones + [(1280, 600), (1280, 680)] {
+    tab.resize(width, height)
+    wait(1s)
+
+    // There's one for each size of boat, one to open and one to review.
+    check_in_view(tab, ".boatyard button", 6 + evening + 2, width, height)
+    yard = tab.bounding_box(css(".boatyard"))
+    buttons = tab.bounding_boxes(css(".boatyard button"))
+    expect buttons.all(box => box.y >= yard.y and box.y + box.height <= yard.y + yard.height)
+    expect overlaps(buttons) == [] and not tab.overflows_horizontally(css(".boatyard, .choice"))
+  }
+}
+
+test "on the other days too, the Hint button and Practice cover nothing" {
+  set_time_limit(5m)
+  var kept = morning_after(twins[..each(0..5)])
+  kept.sail_again(kept.week.day)
+  check_phones(kept, splits(kept.week).sorted_by(split => split.cut)[..1])
 }

@@ -1,4 +1,5 @@
 .practice {
+  display: inline-block;
   padding: 0.2rem 0.7rem;
   border-radius: 1rem;
   background: var(--ink);
@@ -16,7 +17,7 @@
   margin: 0 0 -2.4rem max(1rem, 50% - 36rem);
 }
 
-.hint { border-color: var(--ink); background: var(--paper); color: var(--ink); font-weight: 700; }
+.hint { border: 2px solid var(--ink); background: var(--paper); color: var(--ink); font-weight: 700; }
 .hint:hover { background: var(--left); }
 
 @media (width < 700px), (width < 1000px) and (height < 500px) {
