@@ -28,6 +28,15 @@ pub view Pause() {
         <b>"Last until Sunday night. "</b>
         "A party that gives up costs a star, and a day on which nobody does wins one back."
       </li>
+      <li>
+        <b>"Review a day. "</b>
+        "The boatyard and the results show who gave up and why, your wrong turn, and a way through that keeps nobody waiting."
+      </li>
+      <li>
+        <b>"Sail it again. "</b>
+        "Go back to a day's morning from its review, or to today's from here. The week is then practice, and can't set your best score. "
+        "In practice, Hint or H aims the next split of a way through."
+      </li>
     </ul>
     <p>
       "Point and click, or slide a finger and lift it. Slide off either end to change your mind. "

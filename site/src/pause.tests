@@ -26,3 +26,10 @@ test "a week is only abandoned after asking" {
   expect not tab.is_visible("Harbor rules")
   expect tab.texts(css(".carried b")) == ["0"] and waiting(tab).size == 3
 }
+
+test "the rules explain reviews, practice and the key for a hint" {
+  tab = open_tab("/")
+  tab.press("p")
+  expect tab.texts(css(".pause li b"))[3..] == ["Review a day.", "Sail it again."]
+  expect tab.has_text(css(".key-list"), "Practice hint")
+}
