@@ -25,7 +25,7 @@ claim every day: Day { 1 <= day.per_coach <= pier_count }
 spec fn sends(pair: Pair, berth: Int) -> Bool { berth == pair.left or berth == pair.right }
 
 // Whether each party fills its pair in the plan, and no boat is needed again before it's back.
-spec fn is_timely(plan: [Pair], boats: [Boat], parties: [Party]) -> Bool {
+pub spec fn is_timely(plan: [Pair], boats: [Boat], parties: [Party]) -> Bool {
   plan.size == parties.size and every turn, pair in plan {
     0 <= pair.left < boats.size
       and 0 <= pair.right < boats.size
@@ -48,6 +48,7 @@ pub fn book_parties(boats: [Boat], day: Day, edit rng: Rng) -> List<Party> {
   claim every party in result { owns_pair(boats, party.size) }
   claim any plan: List<Pair> { is_timely(plan, boats, result) }
   claim every turn, party in result { party.id == turn and party.patience == day.patience }
+  claim every party in result { 0 <= party.due_at <= Int.max_value() - trip_time }
 
   // The clock waits for the first slice, so the first party can't wait for the clock.
   claim if boats.all(boat => boat.back_at == 0) { result[0].due_at == 0 }

@@ -15,7 +15,7 @@ pub fn sum(party: Party, small: Seats) -> Text { "{small} + {party.size - small}
 pub fn Choice.equation(self) -> Text { "{@party.size} = {sum(@party, @small)}" }
 
 // The fleet once this party has sailed on time, or none if its boats wouldn't be in.
-fn sent(take boats: List<Boat>, party: Party, small: Seats) -> List<Boat>? {
+pub fn sent(take boats: List<Boat>, party: Party, small: Seats) -> List<Boat>? {
   pair = try find_pair(boats, party.due_at, party.size, small)
   boats[pair.left].back_at = party.due_at + trip_time
   boats[pair.right].back_at = party.due_at + trip_time

@@ -93,7 +93,7 @@ pub fn Week.next_boat(self) -> Seats {
 }
 
 // A claim can't call a method that edits, so it names what the harbor should become by this.
-fn launched(take today: Harbor, split: Split) -> Harbor {
+pub fn launched(take today: Harbor, split: Split) -> Harbor {
   _ = today.launch(split)
   today
 }
