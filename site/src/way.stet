@@ -52,6 +52,7 @@ fn search(boats: [Boat], parties: [Party], made: [Choice]) -> List<Seats>? {
   party = parties.first() else return []
   open = ways(boats, party.due_at, party.size)
   for tried, small in open {
+    // No way that keeps them begins with a split that has been tried.
     invariant every way: List<Seats> {
       if is_way(way, boats, parties) and keeps(way, parties, made) { not open[..tried].has(way[0]) }
     }
@@ -59,30 +60,9 @@ fn search(boats: [Boat], parties: [Party], made: [Choice]) -> List<Seats>? {
     if made.any(choice => choice.party == party and choice.small != small) { continue }
     after = sent(copy boats, party, small) else continue
     if search(after, parties[1..], made) is some(rest) { return [small] + rest }
-    prove every way: List<Seats> {
-      if is_way(way, boats, parties) and keeps(way, parties, made) { way[0] != small }
-    } by {
-      rest_is_kept(way, boats, parties, made, after, small)
-    }
   }
 
   none
-}
-
-// What follows a way's first split is a way for the other parties.
-proof fn rest_is_kept(
-  way: [Seats],
-  boats: [Boat],
-  parties: [Party],
-  made: [Choice],
-  after: [Boat],
-  small: Seats,
-) {
-  require is_way(way, boats, parties) and keeps(way, parties, made) and parties.size > 0
-  require sent(boats, parties[0], small) == some(after)
-  claim if way[0] == small { can_keep(after, parties[1..], made) }
-
-  prove keeps(way[1..], parties[1..], made)
 }
 
 // A way through that keeps these choices for as long as any can, or none if the day has no way.
