@@ -1,6 +1,6 @@
 // Tests of sailing a day again, and of the practice week that follows, with its hints.
 import test_tabs { BrowserTab, becomes_true, css, open_tab, wait }
-import ./journal { morning_after }
+import ./journal { evening_after, morning_after }
 import ./player {
   advice_line, party, serve_coach, boats_in, key_in, key_to, lose_first_tuesday, open_kept,
   open_quick_tab, play_careless_wednesday, play_moves, play_sound_tuesday, sail_again, stars,
@@ -251,4 +251,13 @@ test "a hint whose boat is out is an ordinary aim, and the advice on a wrong tur
   expect advice_line(tab) == "Since 16 = 5 + 11, somebody has to wait."
   expect becomes_true(1m, () => waiting(tab) == [])
   expect advice_line(tab) == "That's everybody for today."
+}
+
+test "clicking and typing at random in a practice evening breaks nothing" {
+  set_time_limit(2m)
+  var kept = evening_after([7, 3]).journal
+  kept.is_practice = true
+  tab = open_kept(journal.replay(kept) else panic("it was refused"))
+  tab.click("Review Wednesday")
+  tab.run_random_steps(80)
 }
