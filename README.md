@@ -6,7 +6,7 @@ the next group.
 
 - **To slice,** point along a party and click, or slide a finger and lift it. With the keys, pick a
   pier with 1 to 4, move the cut with ← and →, and press Enter. P pauses. M mutes, even on the
-  pause screen and in the boatyard.
+  pause screen, in the boatyard and in a review.
 - **A pier ignores clicks and taps for half a second** after its party goes or a dialog closes, so
   the rest of a double click can't slice a party that you haven't seen.
 - **A party turns red** if your cut would take its last pair, and lilac if it has none already. The
@@ -22,12 +22,14 @@ the next group.
   Point at one to trace its boats, or Tab into the plot and use ← and →.
 - **A phone shows it all without scrolling,** from 320 × 680 upright or 667 × 375 on its side, where
   the piers are in two rows and the title goes. It shows two coaches where a wide window shows
-  three, and just the newest notice.
+  three, and just the newest notice. The boatyard's buttons all show too. The pause screen and a
+  review's rows scroll down.
 
 A day can be reviewed, and sailed again as practice.
 
 - **The boatyard reviews the day just played,** and the results review any day that was begun. Each
   party has a row: its size, when it was due, what became of it, and its split in a way through.
+  Notices are hidden while a review is open.
 - **One that gave up "had a pair"** if one was in during the last millisecond of its patience.
   Otherwise its row names the latest trip before then that took the last pair for its size.
 - **A way through** gives every party a split by which it could sail the moment that it's due, even
@@ -38,7 +40,7 @@ A day can be reviewed, and sailed again as practice.
 - **The week is then practice** to its end, and never sets the best score.
 - **A hint** is only for practice. Its button, or H, aims the earliest party on a pier by a way
   through that keeps all of today's splits. If there's none, it drops your aim and names the wrong
-  turn, until you aim again or that party goes.
+  turn, until you aim again, come back from a pause, or that party goes.
 
 The browser keeps your best score, your settings and, from its first slice, the week that you're in.
 
@@ -93,6 +95,21 @@ Without `--scripts`, the two tests of colors can't run, and `stet test` ends as 
    down to the generator of its later parties. A journal from anywhere else is played by the same
    rules, so any week that it gives meets all that's proved of a week (`journal.stet`). Saving it
    at the right moments, and choosing whether to bring it back, are only tested.
+5. **A split is the wrong turn just when some way through keeps all of that day's earlier splits,
+   and none keeps it as well.** That's proved for any fleet, parties and splits, and so is that the
+   way that's given is a way through, and keeps every split before the wrong turn (`way.stet`). It's
+   also proved that every generated day has one (`passage.stet`). Reading the day's parties and
+   splits from the journal, and putting the answer in rows, are only tested.
+6. **An untimed day that's played by hints alone, from its morning, keeps nobody waiting.** This is
+   tested, on every day of generated weeks. Its parts are proved: a way that keeps today's splits is
+   found if there is one, and a harbor accepts a way's first split when that party is due, after
+   which the rest is still a way (`passage.stet`). So is that the party that's picked is the
+   earliest on a pier, and that only a practice week gets a hint (`hint.stet`).
+7. **Sailing again gives back exactly that morning, and that week then never sets the best score,
+   even after a reload.** It's proved that the week goes back to the first moment of its journal
+   that was on that day, generator and all, and becomes practice. No slice, step of the clock, new
+   day or reading of the journal ends that, and a practice week has no score to put up
+   (`journal.stet`). That the page saves it, and records no other score, is only tested.
 
 These are proved too:
 
@@ -128,6 +145,12 @@ that a size is even, an index is in range or a sum fits, that's checked as the p
 - **Phones.** On each day, in four sizes of window, all that a player needs is on the screen, no
   figure covers another or is under 11 pixels high, and aiming moves no pier. The logbook has no
   sideways scroll. No real phone, with its own fonts, has been tried.
+- **Who gave up, and why.** Every row's fate is compared with a plain model's, through weeks that
+  are played at random, and the wrong turn with a list of every way through. On the page, tests read
+  the rows back, sail days again, and ask for hints by key, pointer and finger. They also try
+  practice with full storage and in two tabs.
+- **Practice and reviews on phones.** Hint and "Practice" cover nothing on any day, Sunday's review
+  has no sideways scroll, and each evening's buttons are all in view.
 - **Turning a gesture into a cut.** On a phone that's 320 pixels wide, each cut that can sail has at
   least 8 pixels to itself, in every size of party up to the largest, 78. One page test puts a
   finger on each such cut through a Sunday whose parties reach 70. Others check that a click slices
@@ -137,7 +160,9 @@ that a size is even, an index is in range or a sum fits, that's checked as the p
 - **The rest:** running the clock, the reasons given for a refusal, the totals, the plot, what's
   saved, and that Wednesday's figures are whole and uncovered in five sizes of window.
 
-No test listens to the sound.
+No test listens to the sound, or times a review or a hint. By hand, a hint late on a Sunday took no
+longer than any other key. In 20,000 each of Thursdays, Saturdays and Sundays, trying every way
+through a day took at most 2,901 steps.
 
 ## The code
 
@@ -146,18 +171,20 @@ the proofs that took it a long search, and test/drivers has the program that rea
 `colors.tests`.
 
 A kept week is played again from its seed, under the key "week". So a change to the timetable, the
-generator or the rules changes or discards the weeks that players have kept.
+generator or the rules changes or discards the weeks that players have kept. Reviews and
+hints are worked out from that same journal, and nothing of them is stored.
 
 | Part | Files |
 |-|-|
 | The rules | `primes`, `fleet`, `harbor`, `warning`, `timetable`, `week`, `journal` |
+| The rules of reviews and hints | `way`, `review`, `hint`, and the proofs in `passage` |
 | Plain functions for the views | `cut`, `advice`, `pace`, `route`, `tally` |
 | State and effects | `game`, `saved`, `keys`, `sound` |
-| Views of play | `app`, `banner`, `lake`, `scenery`, `piers`, `crowd`, `tourists`, `road` |
-| Other screens | `boatyard`, `pause`, `results`, `plot`, `logbook` |
+| Views of play | `app`, `banner`, `lake`, `scenery`, `piers`, `crowd`, `tourists`, `road`, `practice` |
+| Other screens | `boatyard`, `pause`, `results`, `plot`, `logbook`, `debrief` |
 
 Of Stet's own parts it uses the look, icons, data_table, dialog, tabs, toasts, tooltips and
 shortcuts. The plot's dots have a caption in place of a tooltip, which would cover the lines that
 they trace. The arrows and Enter aren't among the shortcuts, since they belong to the party that has
-the focus. There's no part for charts, so the plot is drawn by hand. On a phone the logbook is a
-narrower table, and not data_table's cards, so that its trips can still be compared down a column.
+the focus. There's no part for charts, so the plot is drawn by hand. On a phone the logbook and a
+review are narrower tables, and not data_table's cards, so that rows can be compared down a column.
