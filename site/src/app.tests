@@ -120,6 +120,9 @@ test "in windows from a narrow phone's up, what a player reads is whole and unco
   set_time_limit(2m)
   tab = open_quick_tab()
   _ = play_days_on_time(tab, [7])
+
+  // A party that a resize moves from under the pointer loses its cut, so the pointer rests aside.
+  tab.hover(css("h1"))
   tab.press("1")
   wait(1s)
   for (width, height) in [(320, 680), (360, 680), (390, 750), (768, 1024), (1280, 680)] {
