@@ -29,7 +29,7 @@ A day can be reviewed, and sailed again as practice.
 
 - **The boatyard reviews the day just played,** and the results review any day that was begun. Each
   party has a row: its size, when it was due, what became of it, and its split in a way through.
-  Notices are hidden while a review is open.
+  No sum is broken across lines. Notices are hidden while a review is open.
 - **One that gave up "had a pair"** if one was in during the last millisecond of its patience.
   Otherwise its row names the latest trip before then that took the last pair for its size.
 - **A way through** gives every party a split by which it could sail the moment that it's due, even
@@ -41,6 +41,22 @@ A day can be reviewed, and sailed again as practice.
 - **A hint** is only for practice. Its button, or H, aims the earliest party on a pier by a way
   through that keeps all of today's splits. If there's none, it drops your aim and names the wrong
   turn, until you aim again, come back from a pause, or that party goes.
+
+A week can be sent to a friend.
+
+- **Every week has a number,** from 0 to 999999999, and the first is 2096. The pause screen and the
+  results show it beside "Copy link". If the browser won't copy, they show the link instead.
+- **A link is the page's address and `?week=2096`,** with nothing else. It starts that week on
+  Tuesday morning, by the usual rules, and can set a best score.
+- **If a different week is under way,** the page asks before abandoning it, and the clock waits.
+  Cancel or Escape brings that week back as a reload would.
+- **If that same week is under way,** it carries on, so a link never undoes a slice or a loss.
+- **A week that you've practiced opens as practice,** with a notice, so that a week that you've had
+  hints for can't come round again for a score. Your friend can still score with it.
+- **A number is digits alone,** and may begin with zeros. For anything else after `week=`, a notice
+  says "There's no such week.", and the page opens as it does with no link.
+- **The link stays in the address until the first slice,** so a reload before then opens it again.
+  It also goes once it's refused or cancelled, or you start a new week.
 
 The browser keeps your best score, your settings and, from its first slice, the week that you're in.
 
