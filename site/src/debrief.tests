@@ -1,4 +1,4 @@
-import test_tabs { BrowserTab, css, wait }
+import test_tabs { BrowserTab, becomes_true, css, wait }
 import ./player {
   key_in, lose_first_tuesday, open_quick_tab, play_careless_wednesday, play_tuesday_but_one,
   review_column, stars,
@@ -83,4 +83,15 @@ test "the rest of a double click presses none of the buttons that a review cover
   tab.click("Review Tuesday")
   tab.double_click("Close")
   expect tab.attribute("Twin the 7", "aria-pressed") == "true" and tab.count(css(".review")) == 0
+}
+
+// Neither split is in Tuesday's one way through, and the 24 is first in the timetable.
+test "a review weighs the splits in the order that they were made" {
+  tab = open_quick_tab()
+  key_in(tab, 1, 5)
+  key_in(tab, 0, 7)
+  expect becomes_true(3m, () => tab.count(css(".boatyard")) == 1)
+  tab.click("Review Tuesday")
+  expect review_column(tab, 3)[..2] == ["Sailed in 7 + 17", "Sailed in 5 + 13 Wrong turn"]
+  expect tab.texts(css(".verdict")) == ["Once 18 = 5 + 13 had sailed, somebody had to wait."]
 }
