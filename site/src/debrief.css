@@ -19,6 +19,7 @@ footer { display: flex; justify-content: space-between; }
 .parties :global(table) { min-width: 0; table-layout: auto; }
 .parties :global(:is(th, th *, td:nth-child(3))) { white-space: normal; }
 small { display: block; color: #4d6670; font-size: inherit; font-style: italic; }
+.sum { white-space: nowrap; }
 .wrong-turn { padding: 0.1em 0.6em; border-radius: 1rem; background: var(--alarm); color: white; white-space: nowrap; }
 
 @media (width < 700px), (width < 1000px) and (height < 500px) {

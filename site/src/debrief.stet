@@ -9,7 +9,7 @@ import ./review { Review, Row }
 import ./timetable { Day }
 import ./way
 
-data Line { id: Int, size: Int, due: Text, fate: Text, reason: Text, way: Text }
+data Line { id: Int, size: Int, due: Text, fate: Text, way: Text }
 Line is fields.Fields
 
 pub view Debrief(day: Day, on.close) {
@@ -31,13 +31,18 @@ pub view Debrief(day: Day, on.close) {
   >
     <header>
       <h2>"{day.title} in review"</h2>
-      <p class="verdict">{verdict(@reviewed)}</p>
+      <p class="verdict">
+        match @reviewed.wrong_turn {
+          some(choice) => { "Once " <Sum text={choice.equation()}/> " had sailed, somebody had to wait." }
+          none => "Your splits were sound."
+        }
+      </p>
     </header>
     <data_table.Table table={@table} class="parties" label="{day.title}'s parties" cards={false}>
       view cell(row, field) {
-        {@table.cell_text(row, field)}
+        if field == "way" { <Sum text={row.way}/> } else { {@table.cell_text(row, field)} }
         if field == "fate" {
-          if not row.reason.is_empty() { " " <small>{row.reason}</small> }
+          <Details row={@reviewed.rows[row.id]}/>
           if @reviewed.wrong_turn?.party.id == row.id { " " <b class="wrong-turn">"Wrong turn"</b> }
         }
       }
@@ -49,17 +54,25 @@ pub view Debrief(day: Day, on.close) {
   </dialog.Dialog>
 }
 
-fn verdict(reviewed: Review) -> Text {
-  choice = reviewed.wrong_turn else return "Your splits were sound."
-  "Once {choice.equation()} had sailed, somebody had to wait."
+// What follows the first words of a party's fate.
+view Details(row: Row) {
+  match row.fate {
+    :sailed(small) => { " " <Sum text={way.sum(row.party, small)}/> }
+    :had_pair => { " " <small>"Had a pair"</small> }
+    :lost_pair(choice) => { " " <small><Sum text={choice.equation()}/> " took its last pair"</small> }
+    :unserved => {}
+  }
+}
+
+view Sum(text: Str) {
+  <span class="sum">{text}</span>
 }
 
 fn line(row: Row) -> Line {
-  (fate, reason): (Text, Text) = match row.fate {
-    :sailed(small) => ("Sailed in {way.sum(row.party, small)}", "")
-    :had_pair => ("Gave up", "Had a pair")
-    :lost_pair(choice) => ("Gave up", "{choice.equation()} took its last pair")
-    :unserved => ("Left when the stars ran out", "")
+  fate = match row.fate {
+    :sailed(_) => "Sailed in"
+    :had_pair | :lost_pair(_) => "Gave up"
+    :unserved => "Left when the stars ran out"
   }
 
   Line {
@@ -67,7 +80,6 @@ fn line(row: Row) -> Line {
     size: row.party.size,
     due: "{row.party.due_at / 1000} s",
     fate,
-    reason,
     way: way.sum(row.party, row.way),
   }
 }

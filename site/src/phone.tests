@@ -3,11 +3,11 @@ import test_tabs { BoundingBox, BrowserTab, becomes_true, css, wait }
 import ./cut { shortest_line }
 import ./harbor { Harbor, Split }
 import ./journal { Logged, careless_sunday, evening_after, morning_after, splits, wait_until }
-import ./player { advice_line, key_in, key_to, open_kept, review_column }
+import ./player { advice_line, key_in, key_to, open_kept, play_moves, review_column }
 import ./primes { Seats }
 import ./warning
 import ./way { every_way }
-import ./week { still_to_serve }
+import ./week { play_day_on_time, still_to_serve }
 
 with test_tabs
 
@@ -213,6 +213,34 @@ test "on a phone, Sunday's review has all 20 rows and its buttons, without a sid
     check_in_view(tab, ".review tbody tr:last-child", 1, width, height)
     tab.tap("Close")
     wait(1s)
+  }
+}
+
+// Without its long reasons, a sound Sunday's column of fates is narrower than a careless one's.
+test "on a phone, no sum in Sunday's review is broken across lines" {
+  set_time_limit(5m)
+  is_sound = each(true, false)
+  tab = open_kept(if is_sound { morning_after(twins) } else { careless_sunday().0 })
+  if is_sound {
+    var rehearsal = morning_after(twins).week
+    play_moves(tab, play_day_on_time(edit rehearsal))
+  }
+
+  tab.click("Untimed")
+  expect becomes_true(2m, () => tab.count(css(".results")) == 1)
+  tab.click("Review Sunday")
+  expect tab.has_text(
+    css(".review"),
+    if is_sound { "Sailed in 31 + 37" } else { "took its last pair" },
+  )
+  pluses = tab.texts(css(".review")).join("").bytes.count(byte => byte == '+')
+  for (width, height) in phones {
+    tab.resize(width, height)
+    wait(1s)
+
+    // Every sum is measured, and two lines of the smallest type are over 25 pixels high.
+    sums = tab.bounding_boxes(css(".review .sum"))
+    expect sums.size == pluses and sums.filter(box => box.height > 25.0) == []
   }
 }
 
