@@ -28,10 +28,13 @@ view Page() {
       <Piers/>
       <Road/>
     }
-    if game.stage == :evening and game.current.day.next() is some(tomorrow) {
-      <Boatyard tomorrow={tomorrow}/>
+    // These wait for a link's question, since one Escape closes all that open with the page.
+    if game.offered is none {
+      if game.stage == :evening and game.current.day.next() is some(tomorrow) {
+        <Boatyard tomorrow={tomorrow}/>
+      }
+      if game.is_paused { <Pause/> }
     }
-    if game.is_paused { <Pause/> }
     <dialog.ConfirmDialog/>
     <toasts.ToastList/>
     <tooltips.Tooltips/>

@@ -87,7 +87,7 @@ test "the rest of a double click presses none of the buttons that a review cover
 
 // Neither split is in Tuesday's one way through, and the 24 is first in the timetable.
 test "a review weighs the splits in the order that they were made" {
-  tab = open_quick_tab()
+  tab = open_quick_tab(address: "/?week=2096")
   key_in(tab, 1, 5)
   key_in(tab, 0, 7)
   expect becomes_true(3m, () => tab.count(css(".boatyard")) == 1)

@@ -1,9 +1,12 @@
 // The page's state: the week that's being played, and the cut that's being considered.
+import router
+import widgets/dialog
 import widgets/toasts
 import ./cut
 import ./harbor { Party, Split, pier_count }
 import ./hint { DeadEnd }
 import ./journal { Logged }
+import ./link { WeekNumber, week_count }
 import ./pace { Step, longest_frame }
 import ./primes { Seats }
 import ./review { Review }
@@ -16,16 +19,29 @@ import ./week { Stage }
 
 // A first week opens with parties of 24, 18 and 20, which can all sail in just one way.
 const first_seed = 2096
+const every_pier: List<Int> = List.filled_by(pier_count, pier => pier)
 
 data Aim { party_id: Int, split: Split }
 pub data Departure { party: Party, split: Split }
 
-var logged = kept_week() else if saved.is_newcomer { Logged(first_seed) } else { random_week() }
+// What followed `week=` as the page opened, which outlasts its place in the address.
+var link_text = router.query("week")
+live linked: WeekNumber? = match @link_text {
+  some(text) => link.number_in(text)
+  none => none
+}
+
+// A week that's under way comes back whatever the link says, so opening one can't lose it.
+var logged = kept_week() else fresh_week()
 pub live current = @logged.week
+pub live number = @logged.journal.seed
 pub live is_practice = @logged.journal.is_practice
 
 // A week that comes back in the middle of a day waits for the player.
 pub var is_paused = @logged.week.stage() == :open and @logged.week.harbor.has_launched()
+
+// The other week that a link names, until the player has said whether to abandon this one for it.
+pub var offered: WeekNumber? = if @linked == @number { none } else { @linked }
 pub var departures: List<Departure> = []
 var aim: Aim? = none
 var dead_end: DeadEnd? = none
@@ -138,7 +154,7 @@ pub fn resume() {
   @is_paused = false
   @aim = none
   @dead_end = none
-  give_time_to_see(List.filled_by(pier_count, pier => pier))
+  give_time_to_see(every_pier)
 }
 
 pub fn open_next_day(twin: Seats) {
@@ -159,18 +175,52 @@ pub fn sail_again(day: Day) {
   resume()
 }
 
-pub fn start_over() {
+pub fn start_over() { change_week(random_week()) }
+
+fn change_week(take next: Logged) {
   if @logged.is_under_way() { saved.forget_week(@logged.journal) }
-  @logged = random_week()
+  @logged = next
   @departures = []
   resume()
 }
 
-fn random_week() -> Logged { Logged(Random.below(1_000_000_000)) }
+fn random_week() -> Logged { Logged(Random.below(week_count)) }
+
+fn fresh_week() -> Logged {
+  if @linked is some(named) { return Logged(named) }
+  if saved.is_newcomer { Logged(first_seed) } else { random_week() }
+}
+
+task follow_link {
+  if @link_text is not none and @linked is none {
+    toasts.show("There's no such week.", kind: :warning)
+  }
+
+  if @offered is some(other) { await offer(other) }
+}
+
+// A reload needs the link until the first slice keeps its week. After that, it would only bring
+// back a question that has been answered, or a week that has been left.
+task drop_link {
+  run while @offered is none and (@linked != @number or not @current.trips.is_empty())
+
+  if @link_text is not none { router.replace("/") }
+}
+
+fn offer(other: WeekNumber) {
+  question = "Abandon this week for week {other}?"
+  if await dialog.confirm(question, accept: "Abandon it", is_destructive: true) {
+    change_week(Logged(other))
+  } else {
+    give_time_to_see(every_pier)
+  }
+
+  @offered = none
+}
 
 fn kept_week() -> Logged? {
   kept = try journal.replay(try saved.kept_week())
-  if kept.is_under_way() { kept } else { none }
+  if kept.is_under_way() and WeekNumber.of(kept.journal.seed) is not none { kept } else { none }
 }
 
 fn keep_week() {
@@ -189,7 +239,7 @@ task keep_score {
 }
 
 task keep_time {
-  run while not @is_paused and @current.stage() != :ruined and @clock_pace != :still
+  run while not @is_paused and @offered is none and @current.stage() != :ruined and @clock_pace != :still
 
   var last_frame = await next_frame()
   loop {

@@ -5,8 +5,8 @@ import ./journal { Logged }
 import ./primes { Seats }
 import ./week { Move, Week, known_seed, play_day_on_time }
 
-pub fn open_quick_tab() -> BrowserTab {
-  tab = open_tab("/")
+pub fn open_quick_tab(address: Str = "/") -> BrowserTab {
+  tab = open_tab(address)
   tab.set_frame_rate(4)
 
   // Sound would move the test to Chromium, which is five times slower.

@@ -180,6 +180,7 @@ test "a week that has ended or been abandoned doesn't come back, even if storage
 // Each is the kept week of 24 = 5 + 19, with one piece of its text replaced by another.
 const damage: List<(Text, Text)> = [
   (`{"seed"`, "nonsense"),
+  ("2096", "1000000000"),
   ("[0,5]", "[0,9]"),
   ("[0,5]", "[9223372036854775807,-9223372036854775808]"),
   ("[0,5]", "[0,-9223372036854775808]"),
