@@ -6,7 +6,7 @@ import ./cut
 import ./harbor { Party, Split, pier_count }
 import ./hint { DeadEnd }
 import ./journal { Logged }
-import ./link { WeekNumber, week_count }
+import ./link { WeekNumber, first_week, week_count }
 import ./pace { Step, longest_frame }
 import ./primes { Seats }
 import ./review { Review }
@@ -17,8 +17,6 @@ import ./warning { Warning }
 import ./way { Choice }
 import ./week { Stage }
 
-// A first week opens with parties of 24, 18 and 20, which can all sail in just one way.
-const first_seed = 2096
 const every_pier: List<Int> = List.filled_by(pier_count, pier => pier)
 
 data Aim { party_id: Int, split: Split }
@@ -168,7 +166,6 @@ pub fn review_of(day: Day) -> Review { review.of(@logged, day) }
 pub fn sail_again(day: Day) {
   // If storage is full, a reload mustn't find this week from before it was practice.
   if not @is_practice { saved.forget_week(@logged.journal) }
-  saved.record_practice()
   @logged.sail_again(day)
   @departures = []
   keep_week()
@@ -187,8 +184,8 @@ fn change_week(take next: Logged) {
 fn random_week() -> Logged { Logged(Random.below(week_count)) }
 
 fn fresh_week() -> Logged {
-  if @linked is some(named) { return Logged(named) }
-  if saved.is_newcomer { Logged(first_seed) } else { random_week() }
+  if @linked is some(named) { return link.open(named, saved.practiced_weeks) }
+  if saved.is_newcomer { Logged(first_week) } else { random_week() }
 }
 
 task follow_link {
@@ -197,6 +194,9 @@ task follow_link {
   }
 
   if @offered is some(other) { await offer(other) }
+  if @linked == @number and @is_practice {
+    toasts.show("You've practiced this week, so it can't set your best score.")
+  }
 }
 
 // A reload needs the link until the first slice keeps its week. After that, it would only bring
@@ -210,7 +210,7 @@ task drop_link {
 fn offer(other: WeekNumber) {
   question = "Abandon this week for week {other}?"
   if await dialog.confirm(question, accept: "Abandon it", is_destructive: true) {
-    change_week(Logged(other))
+    change_week(link.open(other, saved.practiced_weeks))
   } else {
     give_time_to_see(every_pier)
   }
@@ -236,6 +236,14 @@ task keep_score {
   run while @logged.score() is not none
 
   if @logged.score() is some(carried) { saved.record_score(carried) }
+}
+
+// This also notes a practice week that an earlier release kept, whose link can now be copied.
+task keep_practice {
+  run while @is_practice
+  restart on @number
+
+  saved.record_practice(@number)
 }
 
 task keep_time {

@@ -1,8 +1,19 @@
 // A week's number is its seed, so it's all that a link has to carry.
+import ./journal { Logged }
 
 pub const week_count = 1_000_000_000
+
+// It opens with parties of 24, 18 and 20, which can all sail in just one way.
+pub const first_week = 2096
 
 pub type WeekNumber = Int where 0 <= it < week_count
 
 // The week that this names, when it follows `week=` in a link.
 pub fn number_in(text: Str) -> WeekNumber? { WeekNumber.of(try text.bytes.parse_digits(10)) }
+
+// The week that a link starts. One that may have had hints can't come round again for a score.
+pub fn open(number: WeekNumber, practiced: [Int]) -> Logged {
+  var opened = Logged(number)
+  if practiced.has(number) { opened.sail_again(:tuesday) }
+  opened
+}

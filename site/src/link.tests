@@ -1,8 +1,9 @@
 // Tests of opening a link to a week.
-import test_tabs { BrowserTab, becomes_true, css, open_tab, wait }
+import test_tabs { BrowserTab, becomes_true, css, open_blank_tab, open_tab, wait }
 import ./journal { evening_after, morning_after }
 import ./player {
-  boats_in, key_in, open_kept, open_quick_tab, patience, serve_coach, slice, stars, waiting,
+  boats_in, key_in, lose_first_tuesday, open_kept, open_quick_tab, patience, sail_again,
+  serve_coach, slice, stars, waiting,
 }
 
 with test_tabs
@@ -162,4 +163,57 @@ test "a link in a second tab leaves the first playing, whatever the answer" {
   key_in(first, 2, 3)
   first.reload()
   expect score(first) == ["Tuesday", "62"]
+}
+
+const practice_notice = "You've practiced this week, so it can't set your best score."
+
+fn leave_for_new_week(tab: BrowserTab) {
+  tab.press("p")
+  tab.click("Start a new week")
+  tab.click("Abandon it")
+}
+
+test "a link to a week that was practiced opens it as practice, which sets no best" {
+  set_time_limit(2m)
+  tab = open_quick_tab(address: "/?week=1742")
+  key_in(tab, 0, 11)
+  tab.press("p")
+  sail_again(tab, "Tuesday")
+  if each(false, true) { leave_for_new_week(tab) }
+
+  // Another week is still for a score, and so is this one in a friend's browser.
+  tab.visit("/?week=2096")
+  if has_dialog(tab) { tab.click("Abandon it") }
+  expect score(tab) == ["Tuesday", "0"] and not tab.is_visible(practice_notice)
+  expect score(open_tab("/?week=1742", browser: "friend")) == ["Tuesday", "0"]
+  is_begun = each(false, true)
+  if is_begun { key_in(tab, 0, 5) }
+  tab.visit("/?week=1742")
+  if is_begun { tab.click("Abandon it") }
+  expect score(tab) == ["Tuesday", "0", "Practice"] and waiting(tab) == ["24", "20", "26"]
+  expect tab.is_visible(practice_notice)
+  lose_first_tuesday(tab)
+  expect tab.count(css(".results")) == 1 and tab.stored(:local, "best") is none
+}
+
+test "a practice week that's under way carries on after its own link" {
+  var kept = morning_after([7])
+  kept.sail_again(:wednesday)
+  tab = open_kept(kept)
+  tab.visit("/?week=2096")
+  expect score(tab) == ["Wednesday", "132", "Practice"] and not has_dialog(tab)
+}
+
+test "practice from an earlier release counts for the first week, and for the one that it kept" {
+  tab = open_blank_tab()
+  tab.store(:local, "practiced", "true")
+  tab.store(:local, "week", `{"seed":7,"entries":[],"is_practice":true}`)
+  tab.visit("/")
+  leave_for_new_week(tab)
+  tab.reload()
+  expect waiting(tab) != ["24", "18", "20"]
+  for number in [7, 2096, 1742] {
+    tab.visit("/?week={number}")
+    expect tab.is_visible("Practice") == (number != 1742)
+  }
 }
