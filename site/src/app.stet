@@ -12,6 +12,9 @@ import ./piers { Piers }
 import ./practice { PracticeBar }
 import ./results { Results }
 import ./road { Road }
+import ./share { BrowserCopier, Copier }
+
+with Copier = BrowserCopier {}
 
 view Page() {
   <main

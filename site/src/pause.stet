@@ -4,6 +4,7 @@ import widgets/shortcuts
 import ./game
 import ./keys
 import ./practice { SailAgain }
+import ./share { Share }
 import ./timetable { trip_time }
 
 pub view Pause() {
@@ -43,6 +44,7 @@ pub view Pause() {
       "With the keys, pick a pier, move the cut with ← and →, and press Enter."
     </p>
     <shortcuts.Sheet class="key-list" commands={keys.commands}/>
+    <Share/>
     <footer>
       <button class="ghost" on.click={await abandon_week()}>"Start a new week"</button>
       if game.current.harbor.has_launched() { <SailAgain day={game.current.day}/> }

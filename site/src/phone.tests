@@ -11,7 +11,7 @@ import ./week { play_day_on_time, still_to_serve }
 
 with test_tabs
 
-const phones: List<(Int, Int)> = [(320, 680), (360, 680), (667, 375), (800, 380)]
+pub const phones: List<(Int, Int)> = [(320, 680), (360, 680), (667, 375), (800, 380)]
 
 fn is_within(box: BoundingBox, width: Int, height: Int) -> Bool {
   box.x >= -0.5
@@ -244,7 +244,7 @@ test "on a phone, no sum in Sunday's review is broken across lines" {
   }
 }
 
-fn check_in_view(tab: BrowserTab, selector: Str, count: Int, width: Int, height: Int) {
+pub fn check_in_view(tab: BrowserTab, selector: Str, count: Int, width: Int, height: Int) {
   boxes = tab.bounding_boxes(css(selector))
   expect boxes.size == count and boxes.filter(box => not is_within(box, width, height)) == []
 }

@@ -38,7 +38,7 @@ test "the pause screen offers today again, from today's first slice" {
   tab = open_kept(morning_after([7]))
   for _ in 0..2 {
     tab.press("p")
-    expect tab.texts(css(".pause button")) == ["Start a new week", "Back to the lake"]
+    expect tab.texts(css(".pause button")) == ["Copy link", "Start a new week", "Back to the lake"]
     tab.click("Back to the lake")
     key_in(tab, 0, 7)
     tab.press("p")

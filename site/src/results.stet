@@ -6,6 +6,7 @@ import ./logbook { Logbook }
 import ./plot { Plot }
 import ./practice { PracticeBadge }
 import ./saved
+import ./share { Share }
 import ./timetable { Day }
 
 table Sheet | label: Str {
@@ -49,6 +50,7 @@ pub view Results() {
       </div>
       <button class="primary" on.click={game.start_over()}>"Sail a new week"</button>
     </header>
+    <Share/>
     <div class="reviews">
       for day in Day.all[..Int(@played.day) + 1] {
         <button class="small" on.click={@reviewing = day}>"Review {day.title}"</button>
