@@ -16,6 +16,9 @@ import ./share { BrowserCopier, Copier }
 
 with Copier = BrowserCopier {}
 
+// Only the buttons that draw a week at random can replace this one without a yes.
+claim before game.change_week(_) { game.random_week returned _ or dialog.confirm returned true }
+
 view Page() {
   <main
     class="light on-{game.current.day.name}"

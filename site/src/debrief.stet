@@ -33,7 +33,9 @@ pub view Debrief(day: Day, on.close) {
       <h2>"{day.title} in review"</h2>
       <p class="verdict">
         match @reviewed.wrong_turn {
-          some(choice) => { "Once " <Sum text={choice.equation()}/> " had sailed, somebody had to wait." }
+          some(choice) => {
+            "Once " <Sum text={choice.equation()}/> " had sailed, somebody had to wait."
+          }
           none => "Your splits were sound."
         }
       </p>
@@ -59,7 +61,9 @@ view Details(row: Row) {
   match row.fate {
     :sailed(small) => { " " <Sum text={way.sum(row.party, small)}/> }
     :had_pair => { " " <small>"Had a pair"</small> }
-    :lost_pair(choice) => { " " <small><Sum text={choice.equation()}/> " took its last pair"</small> }
+    :lost_pair(choice) => {
+      " " <small><Sum text={choice.equation()}/> " took its last pair"</small>
+    }
     :unserved => {}
   }
 }

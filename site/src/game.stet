@@ -24,6 +24,7 @@ pub data Departure { party: Party, split: Split }
 
 // What followed `week=` as the page opened, which outlasts its place in the address.
 var link_text = router.query("week")
+
 live linked: WeekNumber? = match @link_text {
   some(text) => link.number_in(text)
   none => none
@@ -174,14 +175,14 @@ pub fn sail_again(day: Day) {
 
 pub fn start_over() { change_week(random_week()) }
 
-fn change_week(take next: Logged) {
+pub fn change_week(take next: Logged) {
   if @logged.is_under_way() { saved.forget_week(@logged.journal) }
   @logged = next
   @departures = []
   resume()
 }
 
-fn random_week() -> Logged { Logged(Random.below(week_count)) }
+pub fn random_week() -> Logged { Logged(Random.below(week_count)) }
 
 fn fresh_week() -> Logged {
   if @linked is some(named) { return link.open(named, saved.practiced_weeks) }
@@ -247,7 +248,10 @@ task keep_practice {
 }
 
 task keep_time {
-  run while not @is_paused and @offered is none and @current.stage() != :ruined and @clock_pace != :still
+  run while not @is_paused
+    and @offered is none
+    and @current.stage() != :ruined
+    and @clock_pace != :still
 
   var last_frame = await next_frame()
   loop {

@@ -5,7 +5,7 @@ import ./harbor { Party, Split, advanced, out_of_patience }
 import ./pace { Step }
 import ./primes { Seats }
 import ./timetable { Day }
-import ./week { Trip, Week }
+import ./week { Trip, Week, are_in_step }
 
 // A `tick` is a step of the clock in which a party takes a pier or gives up, and a `lull` stands
 // for all the steps between two entries. Both are in milliseconds.
@@ -71,6 +71,52 @@ pub fn replay(take journal: Journal) -> Logged? {
 pub proof fn comes_back(saved: Logged) {
   claim json.try_decode<Journal>(json.encode(saved.journal)) == saved.journal
   claim identical(replay(saved.journal)?.week, some(saved.week))
+}
+
+spec fn twins_in(entries: [Entry]) -> [Entry] { entries.filter(entry => entry is :twin(_)) }
+
+// Whether nothing has happened since the latest day opened.
+spec fn is_morning(entries: [Entry]) -> Bool { entries.last() is none | some(:twin(_)) }
+
+// The same seed and the same twins open the same day, with the same boats and parties, however the
+// earlier days were played, and whether or not they were practice.
+pub proof fn same_parties(mine: Logged, yours: Logged) {
+  (my_entries, your_entries) = (mine.journal.entries, yours.journal.entries)
+
+  require mine.journal.seed == yours.journal.seed and twins_in(my_entries) == twins_in(your_entries)
+  require is_morning(my_entries) and is_morning(your_entries)
+
+  claim mine.week.day == yours.week.day and mine.week.harbor == yours.week.harbor
+
+  stay_in_step(mine.journal.seed, my_entries, your_entries)
+}
+
+proof fn stay_in_step(seed: Int, mine: [Entry], yours: [Entry]) {
+  require twins_in(mine) == twins_in(yours)
+  claim if replayed(seed, mine) is some(a) and replayed(seed, yours) is some(b) {
+    are_in_step(a, b) and (if is_morning(mine) and is_morning(yours) { a.harbor == b.harbor })
+  }
+
+  if not is_morning(mine) {
+    stay_in_step(seed, mine[..mine.size - 1], yours)
+  } else if not is_morning(yours) {
+    stay_in_step(seed, mine, yours[..yours.size - 1])
+  } else if not mine.is_empty() and not yours.is_empty() {
+    stay_in_step(seed, mine[..mine.size - 1], yours[..yours.size - 1])
+    prove mine.last() == yours.last()
+    if replayed(seed, mine[..mine.size - 1]) is some(a)
+        and replayed(seed, yours[..yours.size - 1]) is some(b)
+        and mine.last() is some(:twin(size)) {
+      open_alike(a, b, size)
+    }
+  }
+}
+
+proof fn open_alike(a: Week, b: Week, size: Int) {
+  require are_in_step(a, b)
+  claim if after(a, :twin(size)) is some(next_a) and after(b, :twin(size)) is some(next_b) {
+    are_in_step(next_a, next_b) and next_a.harbor == next_b.harbor
+  }
 }
 
 // From its first slice, or from when it became practice, until it ends.

@@ -1,33 +1,38 @@
 // What the browser remembers between visits.
-import json
+import json { Json }
 import storage
 import widgets/toasts
 import ./journal { Journal }
 import ./link { first_week }
 
+data Practiced { weeks: List<Int> = [] }
+Practiced is Json
+
 live best_slot = storage.slot("best", 0)
 live untimed_slot = storage.slot("untimed", false)
 live muted_slot = storage.slot("muted", false)
-live practiced_weeks_slot = storage.slot("practiced-weeks", List<Int>(), shows_notice: false)
+live practiced_weeks_slot = storage.slot("practiced-weeks", Practiced {}, shows_notice: false)
 
-// Earlier releases only kept whether there had been any practice, which may have been the first week.
+// Earlier releases only kept whether there had been any practice, which may have been the first
+// week.
 live practiced_slot = storage.slot("practiced", false, shows_notice: false)
 
 // The most people carried in a week that was played to its end, and wasn't practice.
 pub live best = @best_slot.value
 pub live is_untimed = @untimed_slot.value
 pub live is_muted = @muted_slot.value
+
 pub live practiced_weeks: List<Int> = if @practiced_slot.value {
-  @practiced_weeks_slot.value + [first_week]
+  @practiced_weeks_slot.value.weeks + [first_week]
 } else {
-  @practiced_weeks_slot.value
+  @practiced_weeks_slot.value.weeks
 }
 
 // The first week is always the same, so it can't come round for a score once it may have had hints.
 pub live is_newcomer = @best == 0 and @practiced_weeks.is_empty()
 
 pub fn record_practice(number: Int) {
-  @practiced_weeks_slot.change(it => if not it.has(number) { it.push(number) })
+  @practiced_weeks_slot.change(it => if not it.weeks.has(number) { it.weeks.push(number) })
 }
 
 pub fn record_score(carried: Int) { @best_slot.change(it => it = max(it, carried)) }

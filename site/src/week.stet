@@ -45,6 +45,11 @@ spec fn is_morning(today: Harbor) -> Bool {
   today.now == 0 and today.piers[0] is not none and every boat in today.boats { boat.back_at == 0 }
 }
 
+// Whether two weeks agree in all that their later parties are drawn from.
+pub spec fn are_in_step(a: Week, b: Week) -> Bool {
+  a.day == b.day and a.fleet_seats() == b.fleet_seats() and identical(a.rng, b.rng)
+}
+
 pub fn Week.new(seed: Int) -> Week {
   claim result.day == :tuesday and result.stars == max_stars and is_morning(result.harbor)
   claim result.trips.is_empty() and result.losses.is_empty()
@@ -152,6 +157,7 @@ pub fn Week.launch(edit self, split: Split) -> Trip? {
   }
 
   claim @day == old @day and @losses == old @losses
+  claim are_in_step(self, old self)
 
   if @stage() != :open { return none }
   size = (try @harbor.party_on(split.pier)).size
@@ -176,6 +182,7 @@ pub fn Week.advance(edit self, elapsed: Size) -> List<Party> {
   claim @losses == old @losses + result.map(party => Loss { day: @day, size: party.size })
   claim @stars == max(old @stars - result.size, 0)
   claim @day == old @day and @trips == old @trips
+  claim are_in_step(self, old self)
 
   if @stage() == :ruined { return [] }
   lost = @harbor.advance(elapsed)
