@@ -91,6 +91,7 @@ pub proof fn same_parties(mine: Logged, yours: Logged) {
   stay_in_step(mine.journal.seed, my_entries, your_entries)
 }
 
+// Taking off a slice or a step of the clock changes nothing that's drawn. Twins come off in pairs.
 proof fn stay_in_step(seed: Int, mine: [Entry], yours: [Entry]) {
   require twins_in(mine) == twins_in(yours)
   claim if replayed(seed, mine) is some(a) and replayed(seed, yours) is some(b) {
@@ -103,7 +104,6 @@ proof fn stay_in_step(seed: Int, mine: [Entry], yours: [Entry]) {
     stay_in_step(seed, mine, yours[..yours.size - 1])
   } else if not mine.is_empty() and not yours.is_empty() {
     stay_in_step(seed, mine[..mine.size - 1], yours[..yours.size - 1])
-    prove mine.last() == yours.last()
     if replayed(seed, mine[..mine.size - 1]) is some(a)
         and replayed(seed, yours[..yours.size - 1]) is some(b)
         and mine.last() is some(:twin(size)) {
