@@ -52,23 +52,26 @@ A week can be sent to a friend.
   Cancel or Escape brings that week back as a reload would.
 - **If that same week is under way,** it carries on, so a link never undoes a slice or a loss.
 - **A week that you've practiced opens as practice,** with a notice, so that a week that you've had
-  hints for can't come round again for a score. Your friend can still score with it.
+  hints for can't come round again for a score. Your friend can still score with it. Practice from
+  before there were links counts for week 2096, since nothing says which week it was.
 - **A number is digits alone,** and may begin with zeros. For anything else after `week=`, a notice
   says "There's no such week.", and the page opens as it does with no link.
 - **The link stays in the address until the first slice,** so a reload before then opens it again.
   It also goes once it's refused or cancelled, or you start a new week.
 
-The browser keeps your best score, your settings and, from its first slice, the week that you're in.
+The browser keeps your best score, your settings, the numbers of the weeks that you've practiced
+and, from its first slice, the week that you're in.
 
 - **A week outlasts a reload or a closed tab,** with the same parties to come. It's saved at each
   slice, loss and arrival, and each second, so the clock goes back by less than one. It comes back
   paused if the day's clock had started, and an evening comes back as that evening.
 - **A practice week is kept from the moment that it's chosen,** even if the week had ended.
 - **A new week opens** if none was kept, or if the kept one has ended, was abandoned, can't be read
-  or breaks the rules. It's the fixed first week only until you have a best score or have practiced,
-  so that a week that you've had hints for can't come round again for a score.
+  or breaks the rules. With no link, it's the fixed first week only until you have a best score or
+  have practiced, so that a week that you've had hints for can't come round again for a score.
 - **If storage is full,** a notice says so once, and play goes on. A reload then finds the last save
-  that worked, but never one from before the week became practice.
+  that worked, but never one from before the week became practice. So does a link, which can't ask
+  about a week that was never saved, or know of practice that wasn't.
 - **Two tabs play separately,** and the last to save is kept. Ending or abandoning a week in one
   doesn't erase a different week that the other has saved since. A practice week is a different one
   from the week that it came from.
@@ -125,7 +128,20 @@ Without `--scripts`, the two tests of colors can't run, and `stet test` ends as 
    even after a reload.** It's proved that the week goes back to the first moment of its journal
    that was on that day, generator and all, and becomes practice. No slice, step of the clock, new
    day or reading of the journal ends that, and a practice week has no score to put up
-   (`journal.stet`). That the page saves it, and records no other score, is only tested.
+   (`journal.stet`). That the page saves it, and records no other score, is only tested. A link's
+   week is proved to be practice just when its number is among the practiced ones (`link.stet`).
+   Keeping that list is only tested. A copy of the week that's already open in another tab can
+   still score.
+8. **The same link and the same twins bring the same parties, in any browser.** It's proved that
+   each week's number reads back as that week, that no other whole number names one, and that only
+   digits do (`link.stet`). So is that two weeks with the same number and twins open each day with
+   the same boats and parties, however they were played (`journal.stet`). Putting the number in the
+   address and taking it out are only tested. Nothing of the browser goes into the draw, but only
+   Chromium has been tried.
+9. **While storage works, a link to another week never costs you the week that you're in, unless
+   you agree.** It's proved that the page only abandons a week for one that isn't drawn at random
+   after a question has been answered yes (`app.stet`). That the kept week comes back whatever the
+   link says, that the clock waits, and that cancelling changes nothing are only tested.
 
 These are proved too:
 
@@ -166,7 +182,11 @@ that a size is even, an index is in range or a sum fits, that's checked as the p
   the rows back, sail days again, and ask for hints by key, pointer and finger. They also try
   practice with full storage and in two tabs.
 - **Practice and reviews on phones.** Hint and "Practice" cover nothing on any day, Sunday's review
-  has no sideways scroll, and each evening's buttons are all in view.
+  has no sideways scroll and no broken sum, and each evening's buttons are all in view.
+- **Links.** They're copied by key, pointer and finger, and opened in a second browser. The question
+  is tried by day, on a morning, on an evening, in practice and in a second tab. In the four sizes
+  of phone, the longest number, its button and a link that wasn't copied are all in view. A
+  browser's refusal to copy is faked.
 - **Turning a gesture into a cut.** On a phone that's 320 pixels wide, each cut that can sail has at
   least 8 pixels to itself, in every size of party up to the largest, 78. One page test puts a
   finger on each such cut through a Sunday whose parties reach 70. Others check that a click slices
@@ -187,20 +207,23 @@ the proofs that took it a long search, and test/drivers has the program that rea
 `colors.tests`.
 
 A kept week is played again from its seed, under the key "week". So a change to the timetable, the
-generator or the rules changes or discards the weeks that players have kept. Reviews and
-hints are worked out from that same journal, and nothing of them is stored.
+generator or the rules changes or discards the weeks that players have kept, and can change what
+their links open. Reviews and hints are worked out from that same journal, and nothing of them is
+stored.
 
 | Part | Files |
 |-|-|
-| The rules | `primes`, `fleet`, `harbor`, `warning`, `timetable`, `week`, `journal` |
+| The rules | `primes`, `fleet`, `harbor`, `warning`, `timetable`, `week`, `journal`, `link` |
 | The rules of reviews and hints | `way`, `review`, `hint`, and the proofs in `passage` |
 | Plain functions for the views | `cut`, `advice`, `pace`, `route`, `tally` |
 | State and effects | `game`, `saved`, `keys`, `sound` |
 | Views of play | `app`, `banner`, `lake`, `scenery`, `piers`, `crowd`, `tourists`, `road`, `practice` |
-| Other screens | `boatyard`, `pause`, `results`, `plot`, `logbook`, `debrief` |
+| Other screens | `boatyard`, `pause`, `results`, `plot`, `logbook`, `debrief`, `share` |
 
 Of Stet's own parts it uses the look, icons, data_table, dialog, tabs, toasts, tooltips and
 shortcuts. The plot's dots have a caption in place of a tooltip, which would cover the lines that
 they trace. The arrows and Enter aren't among the shortcuts, since they belong to the party that has
 the focus. There's no part for charts, so the plot is drawn by hand. On a phone the logbook and a
 review are narrower tables, and not data_table's cards, so that rows can be compared down a column.
+"Link copied" is beside its button and isn't a toast, since a phone shows just one of those, and
+the notices of lost stars would hide it.
