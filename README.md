@@ -88,81 +88,83 @@ Without `--scripts`, the two tests of colors can't run, and `stet test` ends as 
 
 ## The rules, and what's proved
 
+The proofs are about the game's rules, in the files named below. They don't say that the page calls
+those rules rightly, or shows or saves their answers. Nor do they say that a call ends, or that it
+never panics. Where the compiler can't show that a size is even, an index is in range or a sum fits,
+that's checked as the page runs.
+
+**Rules 4, 7 and 9 need working storage, and can be broken by a second tab or by Back.** Another
+tab, or an earlier page that Back or Forward returns to, has its own copy of a week. That copy can
+be saved over your newer play without asking, and can set a best score for a week that you've since
+practiced. REVIEWS.md has the cases.
+
 1. **A party leaves only in two available boats whose prime capacities add up to it exactly.**
-   It's proved that a launch takes two different boats that are in and that the party fills, sends
-   just those away for a whole trip, removes just that party, and leaves the others' patience alone
-   (`harbor.stet`). The week's launch does just that, and logs that party and those boats. It
-   refuses a cut only if no two boats fit it or the last star has gone, and then nothing changes
-   (`week.stet`). The page calls it by way of the journal, which is proved to leave the same week
-   (`journal.stet`). A boat's type only admits a prime, by a test that's proved to match the
-   definition (`primes.stet`).
-2. **Every generated party can be served by some pair in the owned fleet.** That's proved of the
-   generator, for any fleet and seed (`timetable.stet`), and of every party on the road or on a pier
-   (`harbor.stet`). The pair may be out on the lake when it's needed, which is the game. But it's
-   proved that each generated day has splits that never need a boat before it's back, if each party
-   sails the moment that it's due. Playing those through a week is only tested.
+   It's proved that every boat is prime (`primes.stet`), and that a slice takes two different boats
+   that are in and that the party fills. Just those two go, for a whole trip, and the other parties
+   wait as before (`harbor.stet`). That trip is the one that's logged. A cut is refused only if no
+   two boats that are in fit it, or the last star has gone, and then nothing changes (`week.stet`,
+   `journal.stet`).
+2. **Every generated party can be served by some pair in the owned fleet.** That's proved for any
+   fleet and week (`timetable.stet`), and of every party on the road or on a pier (`harbor.stet`).
+   The pair may be out on the lake when it's needed, which is the game. But it's proved that every
+   timetable has a way through: splits by which each party could sail the moment that it's due
+   (`passage.stet`). Playing those through a week is only tested.
 3. **The warning marks precisely those waiting parties that a proposed split would leave without a
-   pair,** on piers or coaches, and just those that have a pair now are red. It's proved that the
-   red list is the other waiting parties that have a pair, and whose every pair includes one of the
-   split's boats. The milder list is those that have none. Both go piers first and then the road,
-   and are empty for a cut that can't sail (`warning.stet`). Once the split has sailed, the marked
-   parties are just the waiting ones with no pair (`week.stet`). Drawing the marks, wording the
-   advice and keeping both up to date are only tested.
-4. **While storage works, a reload never undoes a slice or loss, or changes who's coming.** What's
-   kept is a journal of the week's seed and all that has happened. It's proved that at every moment
-   the journal reads back from its JSON, and plays back to exactly the week that's being played,
-   down to the generator of its later parties. A journal from anywhere else is played by the same
-   rules, so any week that it gives meets all that's proved of a week (`journal.stet`). Saving it
-   at the right moments, and choosing whether to bring it back, are only tested.
+   pair,** on piers or coaches. It's proved that a party is red just when the split would take its
+   last pair, and lilac just when it has none already. A cut that can't sail marks nobody
+   (`warning.stet`). Once the split has sailed, the parties that it marked are just the waiting ones
+   with no pair (`week.stet`). Drawing the marks, wording the advice and keeping both up to date are
+   only tested.
+4. **A reload never undoes a slice or loss, or changes who's coming.** What's saved is a journal:
+   the week's number, and all that has happened. It's proved that the journal always reads back as
+   exactly the week that's being played, with the same parties to come. One that has been tampered
+   with can't give a week that breaks the rules (`journal.stet`). Saving it at the right moments,
+   and choosing whether to bring it back, are only tested.
 5. **A split is the wrong turn just when some way through keeps all of that day's earlier splits,
-   and none keeps it as well.** That's proved for any fleet, parties and splits, and so is that the
-   way that's given is a way through, and keeps every split before the wrong turn (`way.stet`). It's
-   also proved that every generated day has one (`passage.stet`). Reading the day's parties and
-   splits from the journal, and putting the answer in rows, are only tested.
+   and none keeps it as well.** That's proved for any fleet, parties and splits. It's also proved
+   that the way that's given works, and keeps every split before the wrong turn (`way.stet`).
+   Reading the day's parties and splits from the journal, and putting the answer in rows, are only
+   tested.
 6. **An untimed day that's played by hints alone, from its morning, keeps nobody waiting.** This is
-   tested, on every day of generated weeks. Its parts are proved: a way that keeps today's splits is
-   found if there is one, and a harbor accepts a way's first split when that party is due, after
-   which the rest is still a way (`passage.stet`). So is that the party that's picked is the
-   earliest on a pier, and that only a practice week gets a hint (`hint.stet`).
+   only tested, on every day of generated weeks, and so is which party and cut a hint aims at. It's
+   proved that a way that keeps today's splits is found if there is one (`way.stet`), and that its
+   splits can sail in turn, each when its party is due (`passage.stet`). It's also proved that only
+   a practice week gets a hint (`hint.stet`).
 7. **Sailing again gives back exactly that morning, and that week then never sets the best score,
-   even after a reload.** It's proved that the week goes back to the first moment of its journal
-   that was on that day, generator and all, and becomes practice. No slice, step of the clock, new
-   day or reading of the journal ends that, and a practice week has no score to put up
-   (`journal.stet`). That the page saves it, and records no other score, is only tested. A link's
-   week is proved to be practice just when its number is among the practiced ones (`link.stet`).
-   Keeping that list is only tested. A copy of the week that's already open in another tab can
-   still score.
+   even after a reload.** It's proved that the week goes back to the moment that the day opened, and
+   becomes practice. It stays practice through every slice, step of the clock, new day and reading
+   of its journal, and a practice week has no score (`journal.stet`). A week that a link starts is
+   practice just when its number is on the list of practiced weeks (`link.stet`). One that's already
+   under way isn't checked against that list. Saving the week, keeping the list and recording the
+   best score are only tested.
 8. **The same link and the same twins bring the same parties, in any browser.** It's proved that
-   each week's number reads back as that week, that no other whole number names one, and that only
-   digits do (`link.stet`). So is that two weeks with the same number and twins open each day with
-   the same boats and parties, however they were played (`journal.stet`). Putting the number in the
-   address and taking it out are only tested. Nothing of the browser goes into the draw, but only
-   Chromium has been tried.
-9. **While storage works, a link to another week never costs you the week that you're in, unless
-   you agree.** It's proved that the page only abandons a week for one that isn't drawn at random
-   after a question has been answered yes (`app.stet`). That the kept week comes back whatever the
-   link says, that the clock waits, and that cancelling changes nothing are only tested.
+   each number from 0 to 999999999 reads back as that week, and that a number out of that range, or
+   anything but digits, names none (`link.stet`). It's also proved that two weeks with the same
+   number and twins open each day with the same boats and parties, however they were played
+   (`journal.stet`). Writing and reading the address are only tested. Nothing of the browser goes
+   into the draw, but only Chromium has been tried.
+9. **A link to another week never costs you the week that you're in, unless you agree.** This is
+   mostly only tested: that the saved week comes back whatever the link says, that nothing erases it
+   or saves over it, that the clock waits, and that cancelling changes nothing. One step is proved.
+   The function that swaps the week on an open page only runs after a yes to some question, or after
+   a week has been drawn at random (`app.stet`).
 
 These are proved too:
 
 - **Waiting.** As time passes, just the parties whose patience is over give up. Parties that are due
   take the free piers in order, with all their patience, and none comes early or goes missing
   (`harbor.stet`).
-- **Stars.** They stay from 0 to 5. Each party that gives up is logged and costs one, and the launch
-  that ends a day without a loss wins one back. Other launches and new days leave them alone
+- **Stars.** They stay from 0 to 5. Each party that gives up is logged and costs one, and the slice
+  that ends a day without a loss wins one back. Other slices and new days leave them alone
   (`week.stet`).
 - **The record.** Each day's trips, losses and parties still to serve add up to the number that it
   brings. A trip is blamed for just the waiting parties whose last pair it took (`week.stet`).
 - **A new day** opens just when it's evening and the twin is a size in the fleet. The fleet gains
   that twin and the next prime, every boat is in, and a party is waiting (`week.stet`).
 - **A party's ways** are the splits that it could sail by now, each listed once (`fleet.stet`).
-- **The clock** never hurries through a moment when somebody could sail, and in an untimed game it
-  never passes one at all. Otherwise it doesn't stop between a day's first slice and its last party
-  (`pace.stet`).
-
-The proofs stop at those files, and don't say that the page calls them rightly or shows their
-answers. Nor do they say that a call ends, or that it never panics. Where the compiler can't show
-that a size is even, an index is in range or a sum fits, that's checked as the page runs.
+- **The clock** never hurries while a party on a pier could sail, and in an untimed game it stands
+  still then. A party that's still on its coach doesn't count. Pauses aside, it doesn't otherwise
+  stop between a day's first slice and its last party (`pace.stet`).
 
 ## What's only tested
 
