@@ -69,3 +69,42 @@ usually opens in a new tab.
    "You've practiced this week", even if it was another week.
 8. **A random week's link can be copied before its first slice, but a reload then draws another.**
    The sender is no longer in the week that they sent, until they open the link themselves.
+
+## 2027-01-08, of 6a620a3
+
+I found no new bug. The two above are still open, since no code has changed. I left links and Back
+alone, and tried the release build in Chromium, mostly with its clock sped up.
+
+- **Reviews and results:** 29 weeks of random, timed play by mouse, finger and keys, with 14
+  reloads. A separate model agreed with 116 evenings' stars and reviews (100 losses and 85 wrong
+  turns), and with those days' 1,066 trips in the logbook. Each plot and best score agreed with its
+  logbook. A full logbook of 74 trips scrolls to every row, and sorts.
+- **Marks on a coach that's "here":** 40 cuts under a finger at 320 × 680, on Saturday and Sunday.
+  All matched the model, and no marked coach was hidden.
+- **Doing it twice:** double clicks and taps on a review's Close, over "Open on Thursday", and on
+  "Sail a new week". Escape again and again in the boatyard, and two fingers on two piers.
+- **Odd browsers:** storage that's blocked or holds damaged settings, dark mode, forced colors, large
+  text, Caps Lock, AZERTY and the number pad, 29 sizes of window, and whether Mute stops the notes.
+
+### For the owner to decide
+
+I saw each of these. An owner could have wanted them, but they could hurt a player.
+
+1. **Untimed is shared between tabs, and can cost stars.** Turn it on, and slice 24 = 5 + 19. In a
+   second tab, accept `?week=7` and turn it off. The first tab's week is now timed too, with no
+   notice or pause, and left in view it lost two stars. README.md says that tabs play separately.
+2. **Reloading the results loses the week's number,** with its link, plot and reviews. A new week
+   opens, and only the best score is kept. So the week that you've just sailed can't be sent.
+3. **An untimed week sets the same best score as a timed one,** and neither its results nor its link
+   say that it was untimed. So two friends' scores for one week may not be comparable.
+4. **A hint can name boats that never come back.** Sail week 2096's Tuesday again, timed. Take the
+   first hint, wait 25 seconds, take the next two, and turn on Untimed. At the next coach, H aims
+   24 = 7 + 17 and says "The 7 is back in 8 s." That stays so, since another split could sail and the
+   clock is still. Nothing says to turn Untimed off.
+5. **A short, wide window hides the coaches.** At 1280 × 590, as on a small laptop, they're all below
+   the window's edge, with any marks on them. At 960 × 540, so is most of the fourth pier. The page
+   scrolls, but a smaller phone shows everything.
+6. **On a phone, the rules open at their end.** At 360 × 740, "Pause and rules" begins at "Review a
+   day". The three rules that a newcomer needs are above it, out of view.
+7. **A finger can slice during a pause.** Hold it on a cut that can sail, press P, and lift it. The
+   party sails behind the pause screen.
