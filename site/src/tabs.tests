@@ -1,6 +1,8 @@
 // Tests of a browser's one week, in several tabs.
+import json
 import test_tabs { BrowserTab, css, open_tab, wait }
-import ./player { key_in, open_quick_tab, waiting }
+import ./journal { Journal, Logged }
+import ./player { boats_in, key_in, number, open_quick_tab, pier_sizes, waiting }
 
 with test_tabs
 
@@ -70,4 +72,117 @@ test "a first slice in a link's tab asks about the week that another has begun s
   expect first.stored(:local, "week") == kept
   first.click("Cancel")
   expect standing(first) == ["Tuesday", "24", "Week 2096"] and waiting(first) == ["18", "20"]
+}
+
+type Move =
+  | slice
+  | short_wait
+  | long_wait
+  | pause
+  | start_new_week
+  | sail_again
+  | yes
+  | no
+  | visit(Address)
+
+table Address | path: Str {
+  plain       | "/"
+  first_week  | "/?week=2096"
+  other_week  | "/?week=1742"
+}
+
+data Turn { is_in_second: Bool, move: Move }
+type Turns = List<Turn> where it.size <= 16
+
+fn has(tab: BrowserTab, selector: Str) -> Bool { tab.count(css(selector)) > 0 }
+
+// Makes the move if the page offers it. A question is left open, for a later move to answer.
+fn make(tab: BrowserTab, move: Move) {
+  match move {
+    :short_wait => wait(1.5s)
+    :long_wait => wait(50s)
+    :visit(address) => {
+      tab.visit(address.path)
+      tab.set_frame_rate(4)
+    }
+    :yes => if has(tab, ".confirm") { tab.click(css(".confirm button:last-child")) }
+    :no => if has(tab, ".confirm") { tab.click("Cancel") }
+    _ if has(tab, ".confirm, .review") => {}
+    _ if has(tab, ".boatyard") => {
+      tab.click("Twin the 7")
+      tab.click(css(".boatyard .primary"))
+    }
+    :slice => {
+      if has(tab, ".pause") { tab.click("Back to the lake") }
+      if not has(tab, "dialog, .results") { slice_somebody(tab) }
+    }
+    :pause => tab.press("p")
+    :start_new_week => if has(tab, ".results") and not has(tab, ".pause") {
+      tab.click("Sail a new week")
+    } else {
+      tab.press("p")
+      tab.click("Start a new week")
+    }
+    :sail_again => {
+      tab.press("p")
+      if tab.is_visible("Sail Tuesday again") { tab.click("Sail Tuesday again") }
+    }
+  }
+}
+
+fn slice_somebody(tab: BrowserTab) {
+  boats = boats_in(tab).map(text => number(text))
+  for pier, size in pier_sizes(tab) {
+    small = boats.first_where(seats => 2 * seats < size and boats.has(size - seats)) else continue
+    before = standing(tab)
+    key_in(tab, pier, small)
+
+    // It sails, unless the page says why it didn't.
+    expect standing(tab) != before or tab.is_visible(moved_on)
+    return
+  }
+}
+
+fn kept_week(tab: BrowserTab) -> Logged? {
+  journal.replay(try json.try_decode<Journal>(try tab.stored(:local, "week")))
+}
+
+// Whether a tab shows all of this week's slices, so that a yes there is about this week.
+fn shows(tab: BrowserTab, kept: Logged) -> Bool {
+  tab.texts(css(".day b, .carried b")) == [kept.week.day.title, "{kept.week.carried()}"]
+    and has(tab, ".practice") == kept.journal.is_practice
+    and not has(tab, ".results")
+}
+
+fn carries_on(earlier: Logged, later: Logged) -> Bool {
+  (trips, losses) = (earlier.week.trips, earlier.week.losses)
+  later.journal.seed == earlier.journal.seed
+    and later.journal.is_practice == earlier.journal.is_practice
+    and later.week.trips[..min(trips.size, later.week.trips.size)] == trips
+    and later.week.losses[..min(losses.size, later.week.losses.size)] == losses
+}
+
+// Side by side, a tab is never told that it has been returned to, and both clocks can run at once.
+test "whatever two tabs do, the kept week only goes forward, until it ends or there's a yes to it" (
+  turns: Turns,
+  is_side_by_side: Bool,
+) {
+  set_time_limit(5m)
+  tabs = [open_quick_tab(), open_tab("/")]
+  tabs[1].set_frame_rate(4)
+  for turn in [Turn { is_in_second: false, move: :slice }] + turns + turns {
+    (tab, other) = if turn.is_in_second { (tabs[1], tabs[0]) } else { (tabs[0], tabs[1]) }
+    if not is_side_by_side { switch(other, tab) }
+    before = kept_week(tab)
+    is_agreed =
+      turn.move == :yes and has(tab, ".confirm") and before is some(kept) and shows(tab, kept)
+    were_over = tabs.count(it => has(it, ".results"))
+    make(tab, turn.move)
+    if before is some(earlier) and not is_agreed {
+      match kept_week(tab) {
+        some(later) => expect carries_on(earlier, later)
+        none => expect tabs.count(it => has(it, ".results")) > were_over
+      }
+    }
+  }
 }
