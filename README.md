@@ -72,9 +72,18 @@ and, from its first slice, the week that you're in.
 - **If storage is full,** a notice says so once, and play goes on. A reload then finds the last save
   that worked, but never one from before the week became practice. So does a link, which can't ask
   about a week that was never saved, or know of practice that wasn't.
-- **Two tabs play separately,** and the last to save is kept. Ending or abandoning a week in one
-  doesn't erase a different week that the other has saved since. A practice week is a different one
-  from the week that it came from.
+
+A browser has one week under way, however many tabs it has.
+
+- **A tab catches up** once another has saved, ended or abandoned a week. It does so before it takes
+  a slice, moves its clock or saves, and drops whatever it was about to do. It shows what a reload
+  would, and a notice says "Play has moved on in another tab or page."
+- **Results stay** until you leave them, or say yes to sailing a day again.
+- **A yes is to the week that was showing.** If that week has had a slice, a new day or a second try
+  elsewhere, or has gone, the tab catches up instead, and a link asks again. The yes still counts if
+  only the week's clock has run.
+- **If nothing has changed elsewhere,** a tab carries on, even with full storage. Leaving a week that
+  was never saved changes nothing for the others.
 
 The page is written in Stet, whose pages are experimental, and has only been tried in Chromium.
 It needs Node 22.15 or later, and the tests need Chromium too.

@@ -12,12 +12,22 @@ import ./piers { Piers }
 import ./practice { PracticeBar }
 import ./results { Results }
 import ./road { Road }
+import ./saved
 import ./share { BrowserCopier, Copier }
 
 with Copier = BrowserCopier {}
 
 // Only the buttons that draw a week at random can replace this one without a yes.
 claim before game.change_week(_) { game.random_week returned _ or dialog.confirm returned true }
+
+// No handler or task saves or erases the week without first looking for newer play.
+claim before saved.keep_week(_) {
+  game.catch_up returned false or game.catch_up_on_moves returned false
+}
+
+claim before saved.forget_week() {
+  game.catch_up returned false or game.catch_up_on_moves returned false
+}
 
 view Page() {
   <main
@@ -31,15 +41,15 @@ view Page() {
     } else {
       if game.is_practice { <PracticeBar/> }
       <Lake/>
-      <Piers/>
+      <Piers key={game.catch_ups}/>
       <Road/>
     }
     // These wait for a link's question, since one Escape closes all that open with the page.
     if game.offered is none {
       if game.stage == :evening and game.current.day.next() is some(tomorrow) {
-        <Boatyard tomorrow={tomorrow}/>
+        <Boatyard key={game.catch_ups} tomorrow={tomorrow}/>
       }
-      if game.is_paused { <Pause/> }
+      if game.is_paused { <Pause key={game.catch_ups}/> }
     }
     <dialog.ConfirmDialog/>
     <toasts.ToastList/>

@@ -22,7 +22,7 @@ const every_pier: List<Int> = List.filled_by(pier_count, pier => pier)
 data Aim { party_id: Int, split: Split }
 pub data Departure { party: Party, split: Split }
 
-// What followed `week=` as the page opened, which outlasts its place in the address.
+// What followed `week=` as the page opened or caught up, which outlasts its place in the address.
 var link_text = router.query("week")
 
 live linked: WeekNumber? = match @link_text {
@@ -30,17 +30,17 @@ live linked: WeekNumber? = match @link_text {
   none => none
 }
 
-// A week that's under way comes back whatever the link says, so opening one can't lose it.
-var logged = kept_week() else fresh_week()
+var logged = opening_week()
 pub live current = @logged.week
 pub live number = @logged.journal.seed
 pub live is_practice = @logged.journal.is_practice
-
-// A week that comes back in the middle of a day waits for the player.
-pub var is_paused = @logged.week.stage() == :open and @logged.week.harbor.has_launched()
+pub var is_paused = opens_paused()
 
 // The other week that a link names, until the player has said whether to abandon this one for it.
-pub var offered: WeekNumber? = if @linked == @number { none } else { @linked }
+pub var offered = opening_offer()
+
+// How many times the page has caught up. What depends on how it opened starts afresh each time.
+pub var catch_ups = 0
 pub var departures: List<Departure> = []
 var aim: Aim? = none
 var dead_end: DeadEnd? = none
@@ -114,6 +114,7 @@ pub fn stop_aiming(pier: Int) {
 
 // Returns false if the split can't sail.
 pub fn slice(split: Split) -> Bool {
+  if catch_up() { return false }
   party = @current.harbor.party_on(split.pier) else return false
   trip = @logged.launch(split) else return false
   sound.cast_off(trip)
@@ -157,6 +158,7 @@ pub fn resume() {
 }
 
 pub fn open_next_day(twin: Seats) {
+  if catch_up() { return }
   @logged.open_next_day(twin)
   keep_week()
   resume()
@@ -165,18 +167,22 @@ pub fn open_next_day(twin: Seats) {
 pub fn review_of(day: Day) -> Review { review.of(@logged, day) }
 
 pub fn sail_again(day: Day) {
+  if catch_up_on_moves() { return }
+
   // If storage is full, a reload mustn't find this week from before it was practice.
-  if not @is_practice { saved.forget_week(@logged.journal) }
+  if not @is_practice { saved.forget_week() }
   @logged.sail_again(day)
   @departures = []
   keep_week()
   resume()
 }
 
-pub fn start_over() { change_week(random_week()) }
+pub fn start_over() {
+  if not catch_up_on_moves() { change_week(random_week()) }
+}
 
 pub fn change_week(take next: Logged) {
-  if @logged.is_under_way() { saved.forget_week(@logged.journal) }
+  if @logged.is_under_way() { saved.forget_week() }
   @logged = next
   @departures = []
   resume()
@@ -184,17 +190,54 @@ pub fn change_week(take next: Logged) {
 
 pub fn random_week() -> Logged { Logged(Random.below(week_count)) }
 
-fn fresh_week() -> Logged {
+// A week that's under way comes back whatever the link says, so opening one can't lose it.
+fn opening_week() -> Logged {
+  if kept_week() is some(kept) { return kept }
   if @linked is some(named) { return link.open(named, saved.practiced_weeks) }
   if saved.is_newcomer { Logged(first_week) } else { random_week() }
 }
 
-task follow_link {
+// A week that comes back in the middle of a day waits for the player.
+fn opens_paused() -> Bool { @current.stage() == :open and @current.harbor.has_launched() }
+
+fn opening_offer() -> WeekNumber? {
+  if @linked == @number { none } else { @linked }
+}
+
+// Shows what a reload would, if play has moved on elsewhere. Whatever was about to be done was
+// meant for the old week, so it has to be dropped if this returns true.
+fn catch_up() -> Bool {
+  if not saved.has_moved_on() { return false }
+  saved.read_again()
+  @link_text = router.query("week")
+  @logged = opening_week()
+  @departures = []
+  resume()
+  @is_paused = opens_paused()
+  @offered = opening_offer()
+  @catch_ups += 1
+  true
+}
+
+// The same, before a week is given up. A clock that's running in another window saves each second,
+// and if that counted, no yes would ever come in time.
+fn catch_up_on_moves() -> Bool {
+  if kept_week() is some(kept) and kept.has_same_moves(@logged) { false } else { catch_up() }
+}
+
+task greet {
+  restart on @catch_ups
+
   if @link_text is not none and @linked is none {
     toasts.show("There's no such week.", kind: :warning)
   }
 
+  tell_of_practice()
+  if @catch_ups > 0 { toasts.show("Play has moved on in another tab or page.") }
   if @offered is some(other) { await offer(other) }
+}
+
+fn tell_of_practice() {
   if @linked == @number and @is_practice {
     toasts.show("You've practiced this week, so it can't set your best score.")
   }
@@ -205,15 +248,22 @@ task follow_link {
 task drop_link {
   run while @offered is none and (@linked != @number or not @current.trips.is_empty())
 
-  if @link_text is not none { router.replace("/") }
+  clear_address()
+}
+
+fn clear_address() {
+  if router.query("week") is not none { router.replace("/") }
 }
 
 fn offer(other: WeekNumber) {
   question = "Abandon this week for week {other}?"
   if await dialog.confirm(question, accept: "Abandon it", is_destructive: true) {
+    if catch_up_on_moves() { return }
     change_week(link.open(other, saved.practiced_weeks))
+    tell_of_practice()
   } else {
-    give_time_to_see(every_pier)
+    clear_address()
+    if not catch_up() { give_time_to_see(every_pier) }
   }
 
   @offered = none
@@ -225,11 +275,7 @@ fn kept_week() -> Logged? {
 }
 
 fn keep_week() {
-  if @logged.is_under_way() {
-    saved.keep_week(@logged.journal)
-  } else {
-    saved.forget_week(@logged.journal)
-  }
+  if @logged.is_under_way() { saved.keep_week(@logged.journal) } else { saved.forget_week() }
 }
 
 // This doesn't wait for the results to show, since the player may not.
@@ -257,7 +303,10 @@ task keep_time {
   loop {
     now = await next_frame()
     frame = (now - last_frame).clamp(0, longest_frame)
-    pass_time(Step(pace.step(@current.harbor, saved.is_untimed, frame)))
+    if not catch_up() {
+      pass_time(Step(pace.step(@current.harbor, saved.is_untimed, frame)))
+    }
+
     last_frame = now
   }
 }

@@ -124,6 +124,15 @@ pub fn Logged.is_under_way(self) -> Bool {
   (@journal.is_practice or not @week.trips.is_empty()) and @week.stage() is :open | :evening
 }
 
+// Whether both are under way, and differ only in how far the clock has run.
+pub fn Logged.has_same_moves(self, other: Logged) -> Bool {
+  @is_under_way() and other.is_under_way() and untimed(@journal) == untimed(other.journal)
+}
+
+fn untimed(journal: Journal) -> Journal {
+  Journal { ..journal, entries: journal.entries.filter(entry => entry is not :tick(_) | :lull(_)) }
+}
+
 // What the week puts up for the best score.
 pub fn Logged.score(self) -> Int? {
   claim (result is none) == (@journal.is_practice or @week.stage() is :open | :evening)

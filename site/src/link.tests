@@ -151,7 +151,7 @@ test "a reload keeps a linked week before its first slice and after, but not onc
   expect tab.address() == "/" and waiting(tab) != ["24", "20", "26"]
 }
 
-test "a link in a second tab leaves the first playing, whatever the answer" {
+test "a link in a second tab leaves the first playing, and a yes from before a slice asks again" {
   first = open_begun_week()
   first.click("Untimed")
   second = open_tab("/?week=7")
@@ -159,7 +159,10 @@ test "a link in a second tab leaves the first playing, whatever the answer" {
   kept = first.stored(:local, "week")
   wait(3s)
   expect first.stored(:local, "week") == kept
-  second.click(each("Cancel", "Abandon it"))
+  answer = each("Cancel", "Abandon it")
+  second.click(answer)
+  expect score(second) == ["Tuesday", "42"]
+  expect second.is_visible("Abandon this week for week 7?") == (answer == "Abandon it")
   key_in(first, 2, 3)
   first.reload()
   expect score(first) == ["Tuesday", "62"]

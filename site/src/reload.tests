@@ -227,7 +227,7 @@ test "play goes on while storage is full, with one notice, and is all kept once 
   expect tab.texts(css(".carried b")) == ["42"] and waiting(tab) == ["20"]
 }
 
-test "two tabs play separately, and the last to save is kept" {
+test "two tabs share one week, and each catches up before it slices" {
   first = open_quick_tab()
   first.click("Untimed")
   key_in(first, 0, 5)
@@ -235,17 +235,18 @@ test "two tabs play separately, and the last to save is kept" {
   second.click("Back to the lake")
   key_in(second, 1, 7)
   wait(3s)
-  expect waiting(first) == ["18", "20"] and waiting(second) == ["20"]
   key_in(first, 2, 3)
-  expect waiting(first) == ["18"] and waiting(second) == ["20"]
+  expect waiting(first) == ["20"] and is_paused(first)
+  first.click("Back to the lake")
+  key_in(first, 2, 3)
   second.reload()
-  expect waiting(second) == ["18"] and is_paused(second)
+  expect second.texts(css(".carried b")) == ["62"] and is_paused(second)
 }
 
 test "abandoning a week in one tab spares a different week that another has kept" {
   first = open_quick_tab()
   second = open_tab("/")
-  third = open_tab("/")
+  third = open_tab("/?week=7")
   abandon_week(second)
   wait(1s)
   for people in [3, 5, 7, 11, 13, 17] {
@@ -254,9 +255,10 @@ test "abandoning a week in one tab spares a different week that another has kept
 
   second.press("p")
   expect second.texts(css(".carried b")) != ["0"]
-  key_in(first, 0, 5)
-  first.press("p")
-  abandon_week(each(second, third))
-  first.reload()
-  expect pier_sizes(first) == [0, 18, 20, 0]
+  kept = standing(second)
+  other = each(first, third)
+  abandon_week(other)
+  expect standing(other) == kept
+  second.reload()
+  expect standing(second) == kept
 }

@@ -39,27 +39,52 @@ pub fn record_score(carried: Int) { @best_slot.change(it => it = max(it, carried
 pub fn set_untimed(is_on: Bool) { @untimed_slot.set(is_on) }
 pub fn toggle_muted() { @muted_slot.set(not @is_muted) }
 
-// The week isn't in a slot, since each tab plays its own, and doesn't follow what another saves.
+// The week isn't in a slot, since a page chooses when to take up what another has saved.
 const week_key = "week"
 
+// This changes as each week is first kept, so one that came and went still leaves a trace.
+const stamp_key = "week-stamp"
+
+data Traces { week: Text?, stamp: Text? }
+
+// How storage stood when this page last read or wrote the week.
+var seen = traces()
 var is_week_refused = false
+
+fn traces() -> Traces {
+  Traces { week: Storage.get(:local, week_key), stamp: Storage.get(:local, stamp_key) }
+}
+
+// Whether another page has saved, ended or abandoned a week since then.
+pub fn has_moved_on() -> Bool { traces() != @seen }
+
+// A page that's frozen, or waiting for Back, doesn't hear what the others store.
+pub fn read_again() {
+  @seen = traces()
+  @best_slot.read_again()
+  @untimed_slot.read_again()
+  @muted_slot.read_again()
+  @practiced_weeks_slot.read_again()
+}
 
 pub fn kept_week() -> Journal? { json.try_decode<Journal>(try Storage.get(:local, week_key)) }
 
 // A week is saved every second, so the player only hears of the first failure in a row.
 pub fn keep_week(kept: Journal) {
   is_stored = Storage.set(:local, week_key, json.encode(kept))
+  if is_stored and @seen.week is none {
+    _ = Storage.set(:local, stamp_key, "{(@seen.stamp?.to_int() else 0) +% 1}")
+  }
+
   if not is_stored and not @is_week_refused {
     toasts.show("This week couldn't be saved, so a reload would set it back.", kind: :warning)
   }
 
   @is_week_refused = not is_stored
+  @seen = traces()
 }
 
-// This spares a different week that another tab has kept since.
-pub fn forget_week(ended: Journal) {
-  kept = kept_week() else return
-  if kept.seed == ended.seed and kept.is_practice == ended.is_practice {
-    _ = Storage.set(:local, week_key, none)
-  }
+pub fn forget_week() {
+  _ = Storage.set(:local, week_key, none)
+  @seen = traces()
 }

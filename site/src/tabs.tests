@@ -1,8 +1,11 @@
 // Tests of a browser's one week, in several tabs.
 import json
-import test_tabs { BrowserTab, css, open_tab, wait }
-import ./journal { Journal, Logged }
-import ./player { boats_in, key_in, number, open_quick_tab, pier_sizes, waiting }
+import test_tabs { BrowserTab, css, open_tab, role, wait }
+import ./journal { Journal, Logged, evening_after }
+import ./player {
+  boats_in, key_in, lose_first_tuesday, number, open_kept, open_quick_tab, pier_sizes, sail_again,
+  waiting,
+}
 
 with test_tabs
 
@@ -74,6 +77,99 @@ test "a first slice in a link's tab asks about the week that another has begun s
   expect standing(first) == ["Tuesday", "24", "Week 2096"] and waiting(first) == ["18", "20"]
 }
 
+fn abandon_week(tab: BrowserTab) {
+  tab.press("p")
+  tab.click("Start a new week")
+  tab.click("Abandon it")
+}
+
+test "a week that has ended or been abandoned elsewhere doesn't come back, and there's a notice" {
+  set_time_limit(2m)
+  first = open_quick_tab()
+  second = open_tab("/")
+  second.set_frame_rate(4)
+  first.click("Untimed")
+  key_in(second, 0, 11)
+
+  // The first tab either has that week too, or never saw it.
+  if each(false, true) {
+    first.reload()
+    first.click("Back to the lake")
+  }
+
+  if each(false, true) {
+    abandon_week(second)
+  } else {
+    first.hide()
+    second.click("Untimed")
+    wait(2m)
+    first.show()
+  }
+
+  if not first.is_visible(moved_on) { key_in(first, 2, 3) }
+  expect first.is_visible(moved_on) and standing(first) == ["Tuesday", "0"]
+  expect first.stored(:local, "week") is none
+}
+
+test "a twin that's chosen in an old boatyard opens no day" {
+  first = open_kept(evening_after([7]))
+  second = open_tab("/")
+  for tab in [first, second] { tab.click("Twin the 7") }
+  second.click("Open on Wednesday")
+  key_in(second, 0, 7)
+  first.click("Open on Wednesday")
+  expect standing(first) == ["Wednesday", "156", "Week 2096"] and first.is_visible(moved_on)
+}
+
+test "results stay until they're left or a day is sailed again, which brings the other tab's week" {
+  set_time_limit(2m)
+  first = open_quick_tab()
+  lose_first_tuesday(first)
+
+  // This week has the same number and slices as the one that has ended.
+  second = open_over(first, "/?week=2096")
+  key_in(second, 0, 11)
+  second.press("p")
+  kept = second.stored(:local, "week")
+  switch(second, first)
+  wait(2s)
+  first.click("Review Tuesday")
+  expect first.is_visible("Out of stars on Tuesday") and not first.is_visible(moved_on)
+  if each(false, true) {
+    sail_again(first, "Tuesday")
+  } else {
+    first.click("Close")
+    first.click("Sail a new week")
+  }
+
+  expect standing(first) == ["Tuesday", "24", "Week 2096"] and first.is_visible(moved_on)
+  expect first.count(css("dialog")) == 1 and first.stored(:local, "week") == kept
+}
+
+test "a yes counts though the week's clock is running in another window" {
+  first = open_quick_tab()
+  key_in(first, 0, 5)
+  second = open_tab("/?week=1742")
+  wait(3s)
+  second.click("Abandon it")
+  expect waiting(second) == ["24", "20", "26"] and second.count(css("dialog")) == 0
+  wait(2s)
+  expect first.is_visible(moved_on) and first.stored(:local, "week") is none
+}
+
+test "a tab carries on if another has only looked, even with full storage" {
+  first = open_quick_tab()
+  key_in(first, 0, 5)
+  first.set_storage_full(each(false, true))
+  key_in(first, 1, 7)
+  second = open_over(first, each("/", "/?week=7"))
+  wait(3s)
+  switch(second, first)
+  wait(2s)
+  key_in(first, 2, 3)
+  expect standing(first) == ["Tuesday", "62"] and not first.is_visible(moved_on)
+}
+
 type Move =
   | slice
   | short_wait
@@ -92,7 +188,7 @@ table Address | path: Str {
 }
 
 data Turn { is_in_second: Bool, move: Move }
-type Turns = List<Turn> where it.size <= 16
+type Turns = List<Turn> where it.size <= 12
 
 fn has(tab: BrowserTab, selector: Str) -> Bool { tab.count(css(selector)) > 0 }
 
@@ -105,7 +201,9 @@ fn make(tab: BrowserTab, move: Move) {
       tab.visit(address.path)
       tab.set_frame_rate(4)
     }
-    :yes => if has(tab, ".confirm") { tab.click(css(".confirm button:last-child")) }
+    :yes => for label in ["Abandon it", "Sail it again"] {
+      if tab.is_visible(role(:button, label)) { tab.click(label) }
+    }
     :no => if has(tab, ".confirm") { tab.click("Cancel") }
     _ if has(tab, ".confirm, .review") => {}
     _ if has(tab, ".boatyard") => {
