@@ -78,6 +78,8 @@ A browser has one week under way, however many tabs it has.
 - **A tab catches up** once another has saved, ended or abandoned a week. It does so before it takes
   a slice, moves its clock or saves, and drops whatever it was about to do. It shows what a reload
   would, and a notice says "Play has moved on in another tab or page."
+- **It also catches up as soon as you return to it,** and so does a page that Back or Forward brings
+  back. One whose link is still in the address waits for your answer, or your first slice.
 - **Results stay** until you leave them, or say yes to sailing a day again.
 - **A yes is to the week that was showing.** If that week has had a slice, a new day or a second try
   elsewhere, or has gone, the tab catches up instead, and a link asks again. The yes still counts if

@@ -225,6 +225,17 @@ fn catch_up_on_moves() -> Bool {
   if kept_week() is some(kept) and kept.has_same_moves(@logged) { false } else { catch_up() }
 }
 
+// This spares the player a look at old play. Results wait until they're left, and a link waits for
+// its answer or its first slice, so that a question doesn't change unseen.
+task catch_up_on_return {
+  run while not @is_over and router.query("week") is none
+
+  loop {
+    await Window.wait_for(["pageshow", "visibilitychange", "focus"])
+    if Window.is_visible() { _ = catch_up() }
+  }
+}
+
 task greet {
   restart on @catch_ups
 

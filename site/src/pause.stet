@@ -8,6 +8,16 @@ import ./share { Share }
 import ./timetable { trip_time }
 
 pub view Pause() {
+  var is_asking = false
+
+  // A task ends with its view, so the question goes if the page catches up.
+  task await_answer {
+    run while @is_asking
+
+    await abandon_week()
+    @is_asking = false
+  }
+
   <dialog.Dialog
     class="pause"
     aria-label="Paused"
@@ -46,7 +56,7 @@ pub view Pause() {
     <shortcuts.Sheet class="key-list" commands={keys.commands}/>
     <Share/>
     <footer>
-      <button class="ghost" on.click={await abandon_week()}>"Start a new week"</button>
+      <button class="ghost" on.click={@is_asking = true}>"Start a new week"</button>
       if game.current.harbor.has_launched() { <SailAgain day={game.current.day}/> }
       <button class="primary" autofocus on.click={game.resume()}>"Back to the lake"</button>
     </footer>

@@ -5,7 +5,17 @@ import ./game
 import ./timetable { Day }
 
 pub view SailAgain(day: Day) {
-  <button on.click={await ask(day)}>"Sail {day.title} again"</button>
+  var is_asking = false
+
+  // A task ends with its view, so the question goes if the page catches up.
+  task await_answer {
+    run while @is_asking
+
+    await ask(day)
+    @is_asking = false
+  }
+
+  <button on.click={@is_asking = true}>"Sail {day.title} again"</button>
 }
 
 fn ask(day: Day) {

@@ -16,6 +16,10 @@ fn standing(tab: BrowserTab) -> List<Text> {
   tab.texts(css(".day b, .carried b, .practice, .week-number"))
 }
 
+fn notices(tab: BrowserTab) -> List<Text> {
+  tab.texts(css(".toast")).map(text => text.replace(" ×", ""))
+}
+
 // Opens a tab in front of this one.
 fn open_over(tab: BrowserTab, address: Str) -> BrowserTab {
   tab.hide()
@@ -119,6 +123,38 @@ test "a twin that's chosen in an old boatyard opens no day" {
   key_in(second, 0, 7)
   first.click("Open on Wednesday")
   expect standing(first) == ["Wednesday", "156", "Week 2096"] and first.is_visible(moved_on)
+}
+
+test "a paused page catches up as it's returned to, and its question goes" {
+  set_time_limit(2m)
+  first = open_quick_tab()
+  key_in(first, 0, 11)
+  first.press("p")
+  question = each("Copy link", "Start a new week", "Sail Tuesday again")
+  first.click(question)
+  second = open_over(first, "/?week=2096")
+  sail_again(second, "Tuesday")
+  second.press("h")
+  wait(1m)
+  switch(second, first)
+  expect standing(first) == ["Tuesday", "0", "Practice"] and waiting(first) == ["24", "18", "20"]
+  expect notices(first) == [moved_on] and first.count(css("dialog")) == 0
+  lose_first_tuesday(first)
+  expect first.count(css(".results")) == 1 and first.stored(:local, "best") is none
+}
+
+test "a question, a review and a choice of twin don't outlast the week that they were for" {
+  first = open_kept(evening_after([7]))
+  first.click("Twin the 7")
+  first.click("Review Tuesday")
+  first.click("Sail Tuesday again")
+  first.hide()
+  first.store(:local, "week", json.encode(evening_after([7, 3]).journal), is_heard: false)
+  first.store(:local, "untimed", "false", is_heard: false)
+  first.show()
+  wait(2s)
+  expect first.count(css("dialog")) == 1 and first.is_disabled("Open on Thursday")
+  expect notices(first) == [moved_on] and not first.is_checked("Untimed")
 }
 
 test "results stay until they're left or a day is sailed again, which brings the other tab's week" {
