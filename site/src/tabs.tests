@@ -3,8 +3,8 @@ import json
 import test_tabs { BrowserTab, css, open_tab, role, wait }
 import ./journal { Journal, Logged, evening_after }
 import ./player {
-  boats_in, key_in, lose_first_tuesday, number, open_kept, open_quick_tab, pier_sizes, sail_again,
-  waiting,
+  boats_in, key_in, lose_first_tuesday, number, open_kept, open_quick_tab, party, pier_sizes,
+  sail_again, waiting,
 }
 
 with test_tabs
@@ -79,6 +79,30 @@ test "a first slice in a link's tab asks about the week that another has begun s
   expect first.stored(:local, "week") == kept
   first.click("Cancel")
   expect standing(first) == ["Tuesday", "24", "Week 2096"] and waiting(first) == ["18", "20"]
+}
+
+test "the tap that brings a link's question doesn't answer it too" {
+  set_time_limit(2m)
+  first = open_quick_tab(address: "/?week=7")
+  first.resize(360, 740)
+  second = open_over(first, "/")
+  key_in(second, 0, 5)
+  second.press("p")
+  kept = second.stored(:local, "week")
+
+  // A third tab shows where the button will be, which is over the first pier.
+  third = open_over(second, "/?week=7")
+  third.resize(360, 740)
+  wait(1s)
+  button = third.bounding_box("Abandon it")
+  switch(third, first)
+  line = first.bounding_box(party(0))
+  (x, y) = (button.x + 10.0 - line.x, button.y + button.height / 2.0 - line.y)
+  expect 0.0 < x < line.width and 0.0 < y < line.height
+  first.finger_down(party(0), x, y)
+  first.finger_up()
+  wait(1s)
+  expect first.is_visible("Abandon this week for week 7?") and first.stored(:local, "week") == kept
 }
 
 fn abandon_week(tab: BrowserTab) {
