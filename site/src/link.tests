@@ -220,3 +220,22 @@ test "practice from an earlier release counts for the first week, and for the on
     expect tab.is_visible("Practice") == (number != 1742)
   }
 }
+
+fn practice_while_full(tab: BrowserTab) {
+  tab.set_storage_full(true)
+  tab.press("p")
+  sail_again(tab, "Tuesday")
+}
+
+test "practice that began while storage was full is remembered once there's room" {
+  set_time_limit(2m)
+  tab = open_quick_tab(address: "/?week=1742")
+  key_in(tab, 0, 11)
+  practice_while_full(tab)
+  tab.set_storage_full(false)
+  lose_first_tuesday(tab)
+  tab.visit("/?week=1742")
+  expect score(tab) == ["Tuesday", "0", "Practice"] and tab.is_visible(practice_notice)
+  lose_first_tuesday(tab)
+  expect tab.count(css(".results")) == 1 and tab.stored(:local, "best") is none
+}
