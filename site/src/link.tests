@@ -3,7 +3,7 @@ import test_tabs { BrowserTab, becomes_true, css, open_blank_tab, open_tab, wait
 import ./journal { evening_after, morning_after }
 import ./player {
   boats_in, key_in, lose_first_tuesday, open_kept, open_quick_tab, patience, sail_again,
-  serve_coach, slice, stars, waiting,
+  serve_coach, slice, slice_somebody, stars, waiting,
 }
 
 with test_tabs
@@ -238,4 +238,54 @@ test "practice that began while storage was full is remembered once there's room
   expect score(tab) == ["Tuesday", "0", "Practice"] and tab.is_visible(practice_notice)
   lose_first_tuesday(tab)
   expect tab.count(css(".results")) == 1 and tab.stored(:local, "best") is none
+}
+
+type Sequel = slice | loss | slice_in_new_week | idle_moment | leaving
+type Rival = later_link | waiting_link | week_under_way
+
+test "once storage has worked since, a practiced week sets no best, however it comes round" {
+  set_time_limit(2m)
+  (sequel, rival) = (each(Sequel.all), each(Rival.all))
+  tab = open_quick_tab(address: "/?week=1742")
+  other = open_tab(if rival == :later_link { "/" } else { "/?week=1742" })
+
+  // Until there's room again, neither tab can tell what the other has done.
+  tab.set_storage_full(true)
+  other.set_storage_full(true)
+  if rival == :week_under_way { key_in(other, 0, 11) }
+  other.hide()
+  key_in(tab, 0, 11)
+  practice_while_full(tab)
+  tab.press("h")
+  if sequel == :slice_in_new_week { leave_for_new_week(tab) }
+  if sequel == :loss {
+    key_in(tab, 0, 11)
+    wait(44.5s)
+  }
+
+  tab.set_storage_full(false)
+  other.set_storage_full(false)
+  match sequel {
+    :slice => key_in(tab, 0, 11)
+    :loss => expect becomes_true(10s, () => stars(tab) != "5 of 5 stars")
+    :slice_in_new_week => expect slice_somebody(tab)
+    :idle_moment => wait(2s)
+    :leaving => tab.hide()
+  }
+
+  tab.close()
+  other.show()
+  if rival == :later_link or other.is_visible("Harbor rules") { other.visit("/?week=1742") }
+  other.set_frame_rate(4)
+
+  // The first try may only make the tab catch up.
+  for _ in 0..2 {
+    if other.is_visible("Abandon it") { other.click("Abandon it") }
+    if other.is_visible("Harbor rules") { other.click("Back to the lake") }
+    if score(other)[1] == "0" { key_in(other, 0, 11) }
+  }
+
+  wait(3m)
+  expect other.texts(css(".week-number, .practice")) == ["Practice", "Week 1742"]
+  expect other.stored(:local, "best") is none
 }

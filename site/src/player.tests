@@ -75,6 +75,18 @@ pub fn pier_sizes(tab: BrowserTab) -> List<Int> {
   })
 }
 
+// Slices the first party that two sizes of boat in harbor would fit, if there is one.
+pub fn slice_somebody(tab: BrowserTab) -> Bool {
+  boats = boats_in(tab).map(text => number(text))
+  for pier, size in pier_sizes(tab) {
+    small = boats.first_where(seats => 2 * seats < size and boats.has(size - seats)) else continue
+    key_in(tab, pier, small)
+    return true
+  }
+
+  false
+}
+
 // Sends out 5 + 19, 7 + 11 and 3 + 17, and then 5 + 19, 13 + 17 and, once they're back, 5 + 11.
 pub fn play_first_tuesday(tab: BrowserTab) {
   tab.set_frame_rate(4)

@@ -3,8 +3,7 @@ import json
 import test_tabs { BrowserTab, css, open_tab, role, wait }
 import ./journal { Journal, Logged, evening_after }
 import ./player {
-  boats_in, key_in, lose_first_tuesday, number, open_kept, open_quick_tab, party, pier_sizes,
-  sail_again, waiting,
+  key_in, lose_first_tuesday, open_kept, open_quick_tab, party, sail_again, slice_somebody, waiting,
 }
 
 with test_tabs
@@ -272,7 +271,12 @@ fn make(tab: BrowserTab, move: Move) {
     }
     :slice => {
       if has(tab, ".pause") { tab.click("Back to the lake") }
-      if not has(tab, "dialog, .results") { slice_somebody(tab) }
+      before = standing(tab)
+
+      // A party that can sail does, unless the page says why it didn't.
+      if not has(tab, "dialog, .results") and slice_somebody(tab) {
+        expect standing(tab) != before or tab.is_visible(moved_on)
+      }
     }
     :pause => tab.press("p")
     :start_new_week => if has(tab, ".results") and not has(tab, ".pause") {
@@ -285,19 +289,6 @@ fn make(tab: BrowserTab, move: Move) {
       tab.press("p")
       if tab.is_visible("Sail Tuesday again") { tab.click("Sail Tuesday again") }
     }
-  }
-}
-
-fn slice_somebody(tab: BrowserTab) {
-  boats = boats_in(tab).map(text => number(text))
-  for pier, size in pier_sizes(tab) {
-    small = boats.first_where(seats => 2 * seats < size and boats.has(size - seats)) else continue
-    before = standing(tab)
-    key_in(tab, pier, small)
-
-    // It sails, unless the page says why it didn't.
-    expect standing(tab) != before or tab.is_visible(moved_on)
-    return
   }
 }
 
