@@ -70,8 +70,10 @@ and, from its first slice, the week that you're in.
   or breaks the rules. With no link, it's the fixed first week only until you have a best score or
   have practiced, so that a week that you've had hints for can't come round again for a score.
 - **If storage is full,** a notice says so once, and play goes on. A reload then finds the last save
-  that worked, but never one from before the week became practice. So does a link, which can't ask
-  about a week that was never saved, or know of practice that wasn't.
+  that worked, but never one from before the week became practice.
+- **Practice that couldn't be saved is tried again** at each slice and loss, each second and as you
+  leave the page, even if you've gone on to another week. Once it's stored, a copy of that week
+  that's under way in another tab becomes practice too, the next time that it's saved.
 
 A browser has one week under way, however many tabs it has.
 

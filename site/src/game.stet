@@ -281,11 +281,15 @@ fn offer(other: WeekNumber) {
 }
 
 fn kept_week() -> Logged? {
-  kept = try journal.replay(try saved.kept_week())
+  var kept = try journal.replay(try saved.kept_week())
+  link.mark_practice(edit kept, saved.practiced_weeks)
   if kept.is_under_way() and WeekNumber.of(kept.journal.seed) is not none { kept } else { none }
 }
 
+// A week always ends here, so it's checked against the practiced ones before it can score.
 fn keep_week() {
+  saved.sync_practice()
+  link.mark_practice(edit @logged, saved.practiced_weeks)
   if @logged.is_under_way() { saved.keep_week(@logged.journal) } else { saved.forget_week() }
 }
 

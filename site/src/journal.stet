@@ -177,6 +177,12 @@ pub fn Logged.sail_again(edit self, day: Day) {
   self = Logged { week: morning.week, journal: Journal { ..morning.journal, is_practice: true } }
 }
 
+pub fn Logged.become_practice(edit self) {
+  claim identical(@week, old @week) and @journal == Journal { ..old @journal, is_practice: true }
+
+  @journal.is_practice = true
+}
+
 // These three do to the week just what its own methods would, and practice stays practice.
 pub fn Logged.launch(edit self, split: Split) -> Trip? {
   spec sailed = after(old @week, :slice(split.pier, split.cut))

@@ -240,7 +240,7 @@ test "practice that began while storage was full is remembered once there's room
   expect tab.count(css(".results")) == 1 and tab.stored(:local, "best") is none
 }
 
-type Sequel = slice | loss | slice_in_new_week | idle_moment | leaving
+type Sequel = slice | loss | slice_in_new_week | idle_moment | hiding | leaving
 type Rival = later_link | waiting_link | week_under_way
 
 test "once storage has worked since, a practiced week sets no best, however it comes round" {
@@ -270,7 +270,8 @@ test "once storage has worked since, a practiced week sets no best, however it c
     :loss => expect becomes_true(10s, () => stars(tab) != "5 of 5 stars")
     :slice_in_new_week => expect slice_somebody(tab)
     :idle_moment => wait(2s)
-    :leaving => tab.hide()
+    :hiding => tab.hide()
+    :leaving => tab.visit("/?week=7")
   }
 
   tab.close()

@@ -22,17 +22,47 @@ pub live best = @best_slot.value
 pub live is_untimed = @untimed_slot.value
 pub live is_muted = @muted_slot.value
 
+// The weeks whose practice storage has had no room for yet.
+var unsaved_practice: List<Int> = []
+
 pub live practiced_weeks: List<Int> = if @practiced_slot.value {
-  @practiced_weeks_slot.value.weeks + [first_week]
+  @practiced_weeks_slot.value.weeks + @unsaved_practice + [first_week]
 } else {
-  @practiced_weeks_slot.value.weeks
+  @practiced_weeks_slot.value.weeks + @unsaved_practice
 }
 
 // The first week is always the same, so it can't come round for a score once it may have had hints.
 pub live is_newcomer = @best == 0 and @practiced_weeks.is_empty()
 
 pub fn record_practice(number: Int) {
-  @practiced_weeks_slot.change(it => if not it.weeks.has(number) { it.weeks.push(number) })
+  if not @unsaved_practice.has(number) { @unsaved_practice.push(number) }
+  sync_practice()
+}
+
+// Reads the practice that other pages have stored, and stores any of this one's that's left.
+pub fn sync_practice() {
+  @practiced_weeks_slot.read_again()
+  numbers = @unsaved_practice
+  if numbers.is_empty() { return }
+  @practiced_weeks_slot.change(it => it.weeks += numbers.filter(number => not it.weeks.has(number)))
+  if not @practiced_weeks_slot.has_failed { @unsaved_practice = [] }
+}
+
+// Nothing says when there's room again, and the player may leave without another slice.
+task retry_practice {
+  run while not @unsaved_practice.is_empty()
+
+  loop {
+    await sleep(1s)
+    sync_practice()
+  }
+}
+
+task retry_practice_on_leaving {
+  loop {
+    await Window.wait_for(["visibilitychange", "pagehide"])
+    sync_practice()
+  }
 }
 
 pub fn record_score(carried: Int) { @best_slot.change(it => it = max(it, carried)) }
@@ -64,7 +94,7 @@ pub fn read_again() {
   @best_slot.read_again()
   @untimed_slot.read_again()
   @muted_slot.read_again()
-  @practiced_weeks_slot.read_again()
+  sync_practice()
 }
 
 pub fn kept_week() -> Journal? { json.try_decode<Journal>(try Storage.get(:local, week_key)) }
