@@ -23,9 +23,9 @@ fn is_within(box: BoundingBox, width: Int, height: Int) -> Bool {
 const everything = ".day, .carried, .stars, .controls > *, .moored .sailboat, .marker, .advice, .pier, .sign, .crowd, .tag, .count, .coach, .mark, .practice, .hint"
 
 // The words and figures, and the ring that counts down a party's patience.
-const figures = ".day b, .carried b, .stars, .controls > *, .moored text, .marker > *, .advice, .sign, .tag, .count, .due, .coach b, .toast:last-child, .practice, .hint"
+pub const figures = ".day b, .carried b, .stars, .controls > *, .moored text, .marker > *, .advice, .sign, .tag, .count, .due, .coach b, .toast:last-child, .practice, .hint"
 
-fn overlaps(boxes: [BoundingBox]) -> List<(BoundingBox, BoundingBox)> {
+pub fn overlaps(boxes: [BoundingBox]) -> List<(BoundingBox, BoundingBox)> {
   var found = List<(BoundingBox, BoundingBox)>()
   for i, a in boxes {
     for b in boxes[..i] {
@@ -85,7 +85,7 @@ fn check_phones(kept: Logged, cuts: [Split]) {
   }
 }
 
-const twins: List<Seats> = [5, 13, 19, 29, 37]
+pub const twins: List<Seats> = [5, 13, 19, 29, 37]
 
 test "on every day, a phone shows all that a player needs, whole and uncovered" {
   set_time_limit(5m)

@@ -1,0 +1,32 @@
+// Tests of what shows without scrolling in a window that's larger than a phone's.
+import test_tabs { BrowserTab, css, wait }
+import ./harbor { Harbor }
+import ./journal { morning_after }
+import ./phone { check_in_view, figures, overlaps, twins }
+import ./player { open_kept }
+
+with test_tabs
+
+fn check_fit(tab: BrowserTab, today: Harbor, width: Int, height: Int) {
+  tab.resize(width, height)
+  wait(250ms)
+  check_in_view(tab, "main, .advice, .pier", 6, width, height)
+  check_in_view(tab, ".moored .sailboat, .marker", today.boats.size, width, height)
+  coaches = min(2, Set.of(today.road.map(party => party.due_at)).size)
+  check_in_view(tab, ".coach:nth-of-type(-n + 2)", coaches, width, height)
+  if tab.is_visible("Practice") { check_in_view(tab, ".hint", 1, width, height) }
+  expect overlaps(tab.bounding_boxes(css(figures))) == []
+}
+
+test "a small laptop shows the boats, the advice, four piers and the coaches" {
+  set_time_limit(2m)
+  is_sunday = each(false, true)
+  var kept = morning_after(twins[..if is_sunday { 5 } else { 0 }])
+  if is_sunday { kept.sail_again(:sunday) }
+  tab = open_kept(kept)
+  for (width, height) in [(1280, 590), (1366, 625), (960, 540), (667, 500)] {
+    check_fit(tab, kept.week.harbor, width, height)
+    expect tab.is_visible("Hint") == is_sunday
+    if not is_sunday { expect tab.texts(css(".coach b")) == ["24", "30", "16"] }
+  }
+}
