@@ -1,7 +1,7 @@
 // Tests of what shows without scrolling in a window that's larger than a phone's.
 import test_tabs { BrowserTab, css, wait }
 import ./harbor { Harbor }
-import ./journal { morning_after }
+import ./journal { morning_after, splits, wait_until }
 import ./phone { check_in_view, figures, overlaps, twins }
 import ./player { open_kept }
 
@@ -9,7 +9,7 @@ with test_tabs
 
 fn check_fit(tab: BrowserTab, today: Harbor, width: Int, height: Int) {
   tab.resize(width, height)
-  wait(250ms)
+  wait(750ms)
   check_in_view(tab, "main, .advice, .pier", 6, width, height)
   check_in_view(tab, ".moored .sailboat, .marker", today.boats.size, width, height)
   coaches = min(2, Set.of(today.road.map(party => party.due_at)).size)
@@ -28,5 +28,26 @@ test "a small laptop shows the boats, the advice, four piers and the coaches" {
     check_fit(tab, kept.week.harbor, width, height)
     expect tab.is_visible("Hint") == is_sunday
     if not is_sunday { expect tab.texts(css(".coach b")) == ["24", "30", "16"] }
+  }
+}
+
+// The least window, both sides of each step in the style sheets, and a large one.
+const widths: List<Int> = [667, 699, 700, 859, 860, 999, 1000, 1920]
+const heights: List<Int> = [375, 499, 500, 649, 650, 679, 680, 1080]
+
+test "every window from 667 × 375 up shows all that a player needs, on every day" {
+  set_time_limit(5m)
+  var kept = morning_after(twins[..each(0..6)])
+  kept.sail_again(kept.week.day)
+  _ = kept.launch(splits(kept.week)[0])
+  wait_until(edit kept, 16_000)
+  tab = open_kept(kept)
+  tab.hover(css(".day"))
+  tab.press("2")
+  for width in widths {
+    for height in heights {
+      check_fit(tab, kept.week.harbor, width, height)
+      expect tab.count(css(".count")) == 2
+    }
   }
 }
