@@ -24,6 +24,9 @@ the next group.
   the piers are in two rows and the title goes. It shows two coaches where a wide window shows
   three, and just the newest notice. The boatyard's buttons all show too. The pause screen and a
   review's rows scroll down.
+- **So does any larger window,** with at least two coaches. One that's under 650 pixels high, or 680
+  if it's under 1000 wide, has its piers in two rows and shows just the newest notice. Under 500
+  high, it looks like a phone on its side.
 
 A day can be reviewed, and sailed again as practice.
 

@@ -50,10 +50,11 @@ dialog { background: var(--paper); color: var(--ink); }
 main:has(.review) .toasts { visibility: hidden; }
 
 /*
-  The sheets in src/ share two queries. This one is for a phone either way up, and the one that
-  begins at 640px is for a phone on its side that has room for two piers in a row.
+  The sheets in src/ share these queries. This one is for a window that has no room for four piers
+  of full size, and the one without its heights of 650px and 680px is for a phone, or a window as
+  short as one. Each has a partner that begins at 640px, where two piers fit in a row.
 */
-@media (width < 700px), (width < 1000px) and (height < 500px) {
+@media (width < 700px), (width < 1000px) and (height < 680px), (height < 650px) {
   /* There's only room for the newest notice, over the scenery. */
   .toasts { --toasts-inset: 4.2rem 0.4rem auto auto; gap: 0; }
   .toast { padding-block: 0.2rem; font-size: 0.8rem; }
@@ -65,7 +66,7 @@ main:has(.review) .toasts { visibility: hidden; }
   main:has(.practice-bar) .toasts { --toasts-inset: 6.2rem 0.4rem auto auto; }
 }
 
-@media (640px <= width < 1000px) and (height < 500px) {
+@media (640px <= width) and (height < 500px) {
   .toasts { --toasts-inset: 2.5rem 0.4rem auto auto; }
 }
 

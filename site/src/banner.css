@@ -28,7 +28,7 @@ small { color: inherit; }
   .score { order: 1; width: 100%; gap: 0; justify-content: space-between; }
 }
 
-@media (width < 700px), (width < 1000px) and (height < 500px) {
+@media (width < 700px), (height < 500px) {
   header { padding-inline: 0.6rem; }
   h1, b, .stars { font-size: 1rem; }
 }
@@ -37,7 +37,7 @@ small { color: inherit; }
   .day small { display: none; }
 }
 
-@media (640px <= width < 1000px) and (height < 500px) {
+@media (640px <= width) and (height < 500px) {
   header { flex-wrap: nowrap; gap: 1.5rem; padding-top: 0; }
   h1 { position: absolute; clip-path: inset(50%); }
   .score { order: 0; }

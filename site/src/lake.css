@@ -55,8 +55,11 @@ text { fill: var(--ink); font-size: 24px; font-weight: 700; letter-spacing: -1px
   .crowded .back-row { margin-top: -40px; }
 }
 
-@media (width < 700px), (width < 1000px) and (height < 500px) {
+@media (width < 700px), (width < 1000px) and (height < 680px), (height < 650px) {
   .lake { min-height: 150px; }
+}
+
+@media (width < 700px), (height < 500px) {
   .waters { --boat-width: 48px; inset-inline: 10px; }
   .crowded { --boat-width: 40px; }
   .crowded .back-row { margin-top: -46px; }
@@ -67,7 +70,7 @@ text { fill: var(--ink); font-size: 24px; font-weight: 700; letter-spacing: -1px
   .marker small { font-size: 11px; white-space: nowrap; }
 }
 
-@media (640px <= width < 1000px) and (height < 500px) {
+@media (640px <= width) and (height < 500px) {
   .lake { min-height: 70px; }
   .crowded .back-row { margin-top: 0; }
 }

@@ -20,6 +20,6 @@
 .hint { border: 2px solid var(--ink); background: var(--paper); color: var(--ink); font-weight: 700; }
 .hint:hover { background: var(--left); }
 
-@media (width < 700px), (width < 1000px) and (height < 500px) {
+@media (width < 700px), (height < 500px) {
   .practice-bar { margin-left: 0.6rem; }
 }

@@ -70,7 +70,7 @@ b {
   translate: -50%;
 }
 
-@media (width < 700px), (width < 1000px) and (height < 500px) {
+@media (width < 700px), (height < 500px) {
   .road { gap: 0.8rem; height: 3.4rem; padding-inline: 0.5rem; border-top-width: 3px; }
   p { font-size: 1rem; }
   .coach { margin-bottom: 5px; padding: 3px 6px 10px; }

@@ -1,9 +1,9 @@
 // Tests of what shows without scrolling in a window that's larger than a phone's.
 import test_tabs { BrowserTab, css, wait }
 import ./harbor { Harbor }
-import ./journal { morning_after, splits, wait_until }
+import ./journal { careless_sunday, morning_after, splits, wait_until }
 import ./phone { check_in_view, figures, overlaps, twins }
-import ./player { open_kept }
+import ./player { key_to, open_kept }
 
 with test_tabs
 
@@ -29,6 +29,22 @@ test "a small laptop shows the boats, the advice, four piers and the coaches" {
     expect tab.is_visible("Hint") == is_sunday
     if not is_sunday { expect tab.texts(css(".coach b")) == ["24", "30", "16"] }
   }
+}
+
+test "in a short window, the marks, a long line of advice and a notice all show, and cover nothing" {
+  set_time_limit(2m)
+  (kept, split) = careless_sunday()
+  (width, height) = each((1280, 590), (1000, 500), (700, 500), (667, 500))
+  tab = open_kept(kept)
+  tab.store(:local, "week-stamp", "1")
+  tab.hide()
+  tab.show()
+  tab.click("Back to the lake")
+  tab.resize(width, height)
+  wait(1s)
+  key_to(tab, split.pier, split.cut)
+  check_fit(tab, kept.week.harbor, width, height)
+  check_in_view(tab, ".toast, .coach .mark", 3, width, height)
 }
 
 // The least window, both sides of each step in the style sheets, and a large one.
