@@ -1,5 +1,6 @@
-import test_tabs { css, open_tab, wait }
-import ./player { key_in, waiting }
+import test_tabs { BrowserTab, css, open_tab, wait }
+import ./phone { check_in_view, overlaps }
+import ./player { key_in, open_quick_tab, waiting }
 
 with test_tabs
 
@@ -32,4 +33,35 @@ test "the rules explain reviews, practice and the key for a hint" {
   tab.press("p")
   expect tab.texts(css(".pause li b"))[3..] == ["Review a day.", "Sail it again."]
   expect tab.has_text(css(".key-list"), "Practice hint")
+}
+
+// These show whole, inside the pause screen, and neither its number nor its buttons cover them.
+fn check_rules(tab: BrowserTab, rules: Str, count: Int, width: Int, height: Int) {
+  wait(500ms)
+  parts = "{rules}, .week-number, .pause :is(.share, footer) button"
+  check_in_view(tab, parts, count, width, height)
+  screen = tab.bounding_box(css(".pause"))
+  boxes = tab.bounding_boxes(css(parts))
+  expect boxes.all(box => box.y >= screen.y and box.y + box.height <= screen.y + screen.height)
+  number = tab.bounding_box(css(".share"))
+  expect tab.bounding_boxes(css(rules)).all(box => box.y + box.height <= number.y)
+  expect overlaps(boxes) == []
+}
+
+const opening = ".pause h2, .pause li:first-child"
+
+test "the rules open at their start, above the number and the buttons, and scroll to their end" {
+  set_time_limit(2m)
+  (width, height) = each((320, 680), (360, 740), (667, 375), (1280, 590))
+  tab = open_quick_tab()
+  tab.resize(width, height)
+  key_in(tab, 0, 5)
+  tab.press("p")
+  check_rules(tab, opening, 7, width, height)
+  expect tab.texts(css(".pause h2, .pause li:first-child b, .week-number"))
+    == ["Harbor rules", "Every boat is prime, and every party is even.", "Week 2096"]
+  if each(false, true) { tab.press("end") } else { tab.scroll_by(css(".pause"), 0.0, 5000.0) }
+  check_rules(tab, ".key-list", 6, width, height)
+  tab.press("enter")
+  expect not tab.is_visible("Harbor rules")
 }
