@@ -1,6 +1,8 @@
 import test_tabs { BrowserTab, css, open_tab, wait }
-import ./phone { check_in_view, overlaps }
-import ./player { key_in, open_quick_tab, waiting }
+import ./harbor { Split }
+import ./journal { morning_after }
+import ./phone { check_in_view, overlaps, phones }
+import ./player { key_in, open_kept, open_quick_tab, waiting }
 
 with test_tabs
 
@@ -35,7 +37,8 @@ test "the rules explain reviews, practice and the key for a hint" {
   expect tab.has_text(css(".key-list"), "Practice hint")
 }
 
-// These show whole, inside the pause screen, and neither its number nor its buttons cover them.
+// These show whole, inside the pause screen, and its number, its buttons and a notice don't cover
+// them.
 fn check_rules(tab: BrowserTab, rules: Str, count: Int, width: Int, height: Int) {
   wait(500ms)
   parts = "{rules}, .week-number, .pause :is(.share, footer) button"
@@ -45,7 +48,7 @@ fn check_rules(tab: BrowserTab, rules: Str, count: Int, width: Int, height: Int)
   expect boxes.all(box => box.y >= screen.y and box.y + box.height <= screen.y + screen.height)
   number = tab.bounding_box(css(".share"))
   expect tab.bounding_boxes(css(rules)).all(box => box.y + box.height <= number.y)
-  expect overlaps(boxes) == []
+  expect overlaps(tab.bounding_boxes(css("{parts}, .toast:last-child"))) == []
 }
 
 const opening = ".pause h2, .pause li:first-child"
@@ -64,4 +67,42 @@ test "the rules open at their start, above the number and the buttons, and scrol
   check_rules(tab, ".key-list", 6, width, height)
   tab.press("enter")
   expect not tab.is_visible("Harbor rules")
+}
+
+type Cause = button | second_pause | reload | cancelled_link | catching_up
+
+test "however the pause screen opens, in any window, its first rule and its buttons are in view" {
+  set_time_limit(5m)
+  cause = each(Cause.all)
+
+  // Wednesday makes the longest button.
+  var kept = morning_after([7])
+  _ = kept.launch(Split { pier: 0, cut: 7 })
+  tab = open_kept(kept)
+  for (width, height) in phones + [(559, 680), (667, 500), (700, 500), (1280, 375), (1920, 1080)] {
+    tab.resize(width, height)
+    match cause {
+      :button => tab.click("Pause and rules")
+      :second_pause => {
+        for key in ["p", "end"] { tab.press(key) }
+        wait(500ms)
+        for key in ["escape", "p"] { tab.press(key) }
+      }
+      :reload => tab.reload()
+      :cancelled_link => {
+        tab.visit("/?week=7")
+        tab.click("Cancel")
+      }
+      :catching_up => {
+        tab.hide()
+        tab.store(:local, "week-stamp", "{width + height}")
+        tab.show()
+      }
+    }
+
+    check_rules(tab, opening, 7, width, height)
+    tab.press("enter")
+    wait(1s)
+    expect not tab.is_visible("Harbor rules")
+  }
 }
