@@ -22,11 +22,13 @@ the next group.
   Point at one to trace its boats, or Tab into the plot and use ← and →.
 - **A phone shows it all without scrolling,** from 320 × 680 upright or 667 × 375 on its side, where
   the piers are in two rows and the title goes. It shows two coaches where a wide window shows
-  three, and just the newest notice. The boatyard's buttons all show too. The pause screen and a
-  review's rows scroll down.
+  three, and just the newest notice. The boatyard's buttons all show too. The rules and a review's
+  rows scroll down.
 - **So does any larger window,** with at least two coaches. One that's under 650 pixels high, or 680
   if it's under 1000 wide, has its piers in two rows and shows just the newest notice. Under 500
   high, it looks like a phone on its side.
+- **The pause screen opens at the first rule,** with the week's number and the buttons in view. The
+  rules scroll behind those, and notices go below the first one.
 
 A day can be reviewed, and sailed again as practice.
 

@@ -46,6 +46,9 @@ dialog { background: var(--paper); color: var(--ink); }
 .toasts { --toasts-inset: 4.2rem 1rem auto auto; }
 .over .toasts { --toasts-inset: auto 1rem 1rem auto; }
 
+/* On the pause screen, a notice goes between the first rule and the buttons. */
+main:has(.pause):not(:has(.confirm)) .toasts { --toasts-inset: 47% 0.4rem auto auto; }
+
 /* A review says who gave up, and the notices of that would cover its rows or its buttons. */
 main:has(.review) .toasts { visibility: hidden; }
 

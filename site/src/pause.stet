@@ -54,12 +54,14 @@ pub view Pause() {
       "With the keys, pick a pier, move the cut with ← and →, and press Enter."
     </p>
     <shortcuts.Sheet class="key-list" commands={keys.commands}/>
-    <Share/>
-    <footer>
-      <button class="ghost" on.click={@is_asking = true}>"Start a new week"</button>
-      if game.current.harbor.has_launched() { <SailAgain day={game.current.day}/> }
-      <button class="primary" autofocus on.click={game.resume()}>"Back to the lake"</button>
-    </footer>
+    <div class="foot">
+      <Share/>
+      <footer>
+        <button class="ghost" on.click={@is_asking = true}>"Start a new week"</button>
+        if game.current.harbor.has_launched() { <SailAgain day={game.current.day}/> }
+        <button class="primary" autofocus on.click={game.resume()}>"Back to the lake"</button>
+      </footer>
+    </div>
   </dialog.Dialog>
 }
 

@@ -1,4 +1,4 @@
-import test_tabs { BrowserTab, css, open_tab, wait }
+import test_tabs { BrowserTab, css, open_tab, role, wait }
 import ./harbor { Split }
 import ./journal { morning_after }
 import ./phone { check_in_view, overlaps, phones }
@@ -82,7 +82,7 @@ test "however the pause screen opens, in any window, its first rule and its butt
   for (width, height) in phones + [(559, 680), (667, 500), (700, 500), (1280, 375), (1920, 1080)] {
     tab.resize(width, height)
     match cause {
-      :button => tab.click("Pause and rules")
+      :button => tab.click(role(:button, "Pause and rules"))
       :second_pause => {
         for key in ["p", "end"] { tab.press(key) }
         wait(500ms)
