@@ -94,6 +94,16 @@ A browser has one week under way, however many tabs it has.
 - **If nothing has changed elsewhere,** a tab carries on, even with full storage. Leaving a week that
   was never saved changes nothing for the others.
 
+It has these limits.
+
+- A link can't ask about a week, or know of practice, that could never be saved.
+- A week that ended without practice can be sailed again for a score.
+- Timed and untimed weeks share one best score.
+- Reloading the results, or a random week before its first slice, opens another week.
+- Untimed holds the clock even when a hint's boats are still away.
+- While the clock runs in a window that's in view, a second window keeps catching up with it, and
+  comes back paused. Pause the first to play in the second.
+
 The page is written in Stet, whose pages are experimental, and has only been tried in Chromium.
 It needs Node 22.15 or later, and the tests need Chromium too.
 
@@ -102,7 +112,7 @@ It needs Node 22.15 or later, and the tests need Chromium too.
     stet test --thorough --scripts    # runs the tests
     stet release --scripts            # writes the site to site/dist
 
-Without `--scripts`, the two tests of colors can't run, and `stet test` ends as inconclusive.
+Without `--scripts`, the tests of colors and of Back can't run, and `stet test` ends as inconclusive.
 
 ## The rules, and what's proved
 
@@ -111,10 +121,7 @@ those rules rightly, or shows or saves their answers. Nor do they say that a cal
 never panics. Where the compiler can't show that a size is even, an index is in range or a sum fits,
 that's checked as the page runs.
 
-**Rules 4, 7 and 9 need working storage, and can be broken by a second tab or by Back.** Another
-tab, or an earlier page that Back or Forward returns to, has its own copy of a week. That copy can
-be saved over your newer play without asking, and can set a best score for a week that you've since
-practiced. REVIEWS.md has the cases.
+**Rules 4, 7, 9 and 10 need working storage.**
 
 1. **A party leaves only in two available boats whose prime capacities add up to it exactly.**
    It's proved that every boat is prime (`primes.stet`), and that a slice takes two different boats
@@ -148,13 +155,13 @@ practiced. REVIEWS.md has the cases.
    proved that a way that keeps today's splits is found if there is one (`way.stet`), and that its
    splits can sail in turn, each when its party is due (`passage.stet`). It's also proved that only
    a practice week gets a hint (`hint.stet`).
-7. **Sailing again gives back exactly that morning, and that week then never sets the best score,
-   even after a reload.** It's proved that the week goes back to the moment that the day opened, and
-   becomes practice. It stays practice through every slice, step of the clock, new day and reading
-   of its journal, and a practice week has no score (`journal.stet`). A week that a link starts is
-   practice just when its number is on the list of practiced weeks (`link.stet`). One that's already
-   under way isn't checked against that list. Saving the week, keeping the list and recording the
-   best score are only tested.
+7. **Sailing again gives back exactly that morning. Once storage has worked since, that week never
+   sets the best score in this browser.** It's proved that the week goes back to the moment that the
+   day opened, and becomes practice. It stays practice through every slice, step of the clock, new
+   day and reading of its journal, and a practice week has no score (`journal.stet`). A week that a
+   link starts is practice just when its number is on the list of practiced weeks, and any week
+   that's checked against the list and found there has no score (`link.stet`). Making that check at
+   each save, saving the week, keeping the list and recording the best score are only tested.
 8. **The same link and the same twins bring the same parties, in any browser.** It's proved that
    each number from 0 to 999999999 reads back as that week, and that a number out of that range, or
    anything but digits, names none (`link.stet`). It's also proved that two weeks with the same
@@ -164,8 +171,14 @@ practiced. REVIEWS.md has the cases.
 9. **A link to another week never costs you the week that you're in, unless you agree.** This is
    mostly only tested: that the saved week comes back whatever the link says, that nothing erases it
    or saves over it, that the clock waits, and that cancelling changes nothing. One step is proved.
-   The function that swaps the week on an open page only runs after a yes to some question, or after
-   a week has been drawn at random (`app.stet`).
+   The function that abandons a week for another only runs after a yes to some question, or after a
+   week has been drawn at random (`app.stet`).
+10. **No tab, link, Back or Forward undoes a slice or a loss, or costs you your week, unless you
+    agree.** This is mostly only tested too. It's proved that the week is only saved or erased by a
+    handler or task that has looked for newer play and found none (`app.stet`). That it looks again
+    after each wait, that the look sees every change, and what catching up shows are only tested. A
+    browser has no lock on its storage, so two windows that save within a few milliseconds of each
+    other can still miss one another.
 
 These are proved too:
 
@@ -193,7 +206,15 @@ These are proved too:
 - **The warning's colors** are read from screenshots: red and lilac, on signs, tags, piers and
   coaches, in a wide window and on a phone either way up.
 - **Reloading.** The page is closed at eleven kinds of moment, and reloaded after every slice of a
-  week. Other tests end or abandon the week, damage it, fill the storage and play in two tabs.
+  week. Other tests end or abandon the week, damage it and fill the storage.
+- **Tabs and Back.** Two tabs make random moves, side by side or one behind the other, and the kept
+  week may only go forward until it ends or there's a yes to it. Other tests catch up from a pause,
+  a boatyard, a question and the results. A script presses Back and Forward in a real Chromium,
+  which brings each page back as it was left.
+- **Practice with full storage.** Six things that can follow the freeing of storage are each tried
+  with three ways of meeting that week again, and none sets a best.
+- **Larger windows.** On each day, in 64 sizes from 667 × 375 to 1920 × 1080, all that a player needs
+  is in view and no figure covers another. The pause screen is opened in five ways, in nine sizes.
 - **Phones.** On each day, in four sizes of window, all that a player needs is on the screen, no
   figure covers another or is under 11 pixels high, and aiming moves no pier. The logbook has no
   sideways scroll. No real phone, with its own fonts, has been tried.
@@ -223,13 +244,14 @@ through a day took at most 2,901 steps.
 ## The code
 
 It's all in site/src, with each file's tests and styles beside it. In proofs/, `stet prove` keeps
-the proofs that took it a long search, and test/drivers has the program that reads a screenshot for
-`colors.tests`.
+the proofs that took it a long search, and test/back.mjs has the tests of Back. In test/drivers are
+the programs that drive Chromium for those, and read a screenshot for `colors.tests`.
 
 A kept week is played again from its seed, under the key "week". So a change to the timetable, the
 generator or the rules changes or discards the weeks that players have kept, and can change what
 their links open. Reviews and hints are worked out from that same journal, and nothing of them is
-stored.
+stored. The key "week-stamp" changes as each week is first kept, so that a tab can tell when one has
+come and gone.
 
 | Part | Files |
 |-|-|

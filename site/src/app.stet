@@ -17,7 +17,7 @@ import ./share { BrowserCopier, Copier }
 
 with Copier = BrowserCopier {}
 
-// Only the buttons that draw a week at random can replace this one without a yes.
+// Only the buttons that draw a week at random can abandon this one without a yes.
 claim before game.change_week(_) { game.random_week returned _ or dialog.confirm returned true }
 
 // No handler or task saves or erases the week without first looking for newer play.
