@@ -213,8 +213,9 @@ These are proved too:
   which brings each page back as it was left.
 - **Practice with full storage.** Six things that can follow the freeing of storage are each tried
   with three ways of meeting that week again, and none sets a best.
-- **Larger windows.** On each day, in 64 sizes from 667 × 375 to 1920 × 1080, all that a player needs
-  is in view and no figure covers another. The pause screen is opened in five ways, in nine sizes.
+- **Larger windows.** On each day, in 64 sizes from 667 × 375 to 1920 × 1080, all that a player
+  needs is in view and no figure covers another. The pause screen is opened in five ways, in nine
+  sizes.
 - **Phones.** On each day, in four sizes of window, all that a player needs is on the screen, no
   figure covers another or is under 11 pixels high, and aiming moves no pier. The logbook has no
   sideways scroll. No real phone, with its own fonts, has been tried.
