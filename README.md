@@ -101,6 +101,8 @@ It has these limits.
 - Timed and untimed weeks share one best score.
 - Reloading the results, or a random week before its first slice, opens another week.
 - Untimed holds the clock even when a hint's boats are still away.
+- Tabs share the Untimed switch, so turning it off in one starts the clock in another.
+- A finger that's held on a cut through pressing P still slices as it lifts.
 - While the clock runs in a window that's in view, a second window keeps catching up with it, and
   comes back paused. Pause the first to play in the second.
 
