@@ -1,5 +1,6 @@
 // Tests of the page as a whole.
-import test_tabs { BoundingBox, BrowserTab, css, open_tab, wait }
+import test_tabs { BrowserTab, css, open_tab, wait }
+import ./measures { overlaps }
 import ./player {
   boats_in, key_in, lose_first_tuesday, number, open_quick_tab, party, pier_sizes,
   play_days_on_time, play_moves, stars, waiting,
@@ -131,18 +132,13 @@ test "in windows from a narrow phone's up, what a player reads is whole and unco
     rest = tab.bounding_boxes(css(".day, .carried, .stars, .advice, .count, .size, .tag, .due"))
     expect coach.size == 4 and rest.size == 15
     boxes = coach + rest
-    for i, box in boxes {
+    for box in boxes {
       expect box.x >= 0.0 and box.x + box.width <= F64(width) and box.y + box.height <= F64(height)
-      expect boxes[..i].filter(other => overlap(box, other)) == []
     }
 
+    expect overlaps(boxes) == []
     expect tab.bounding_box(css(".score")).height < 30.0
   }
-}
-
-fn overlap(a: BoundingBox, b: BoundingBox) -> Bool {
-  min(a.x + a.width, b.x + b.width) - max(a.x, b.x) > 0.5
-    and min(a.y + a.height, b.y + b.height) - max(a.y, b.y) > 0.5
 }
 
 test "clicking and typing at random breaks nothing" {

@@ -1,7 +1,7 @@
 // Tests of the warning's colors, as they're read from a screenshot. They need `--scripts`.
 import test_tabs { BoundingBox, BrowserTab, css, wait }
-import ./journal { careless_sunday }
 import ./player { key_to, open_kept, open_quick_tab }
+import ./sample_weeks { careless_sunday }
 
 data Area { left: Int, top: Int, right: Int, bottom: Int }
 data Color { r: Int, g: Int, b: Int }

@@ -1,6 +1,6 @@
-import ./journal { morning_after, wait_until }
 import ./pace { Step }
 import ./primes { Seats }
+import ./sample_weeks { morning_after, wait_until }
 
 // The clock runs as the page runs it, in frames of any length.
 test "an untimed day that's played by hints alone keeps nobody waiting" (

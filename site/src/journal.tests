@@ -1,5 +1,6 @@
 import ./harbor { Harbor }
-import ./week { Loss, known_seed, play_day_on_time, still_to_serve }
+import ./sample_weeks { splits }
+import ./week { Loss, known_seed }
 
 // A step of play. A cut is chosen from among those that can sail, if there are any.
 type Play =
@@ -7,12 +8,6 @@ type Play =
   | stray_cut(pier: u8, people: u8)
   | frames(count: u8, frame: u8)
   | twin(choice: u8)
-
-pub fn splits(played: Week) -> List<Split> {
-  [0, 1, 2, 3]
-    .flat_map(pier => played.fleet_seats().map(seats => Split { pier, cut: seats }))
-    .filter(split => played.harbor.boats_for(split) is not none)
-}
 
 test "a journal that's written out and read back gives the week that a plain Week plays" (
   seed: u32,
@@ -96,53 +91,6 @@ test "the frames of a lull take one entry" {
   _ = logged.launch(Split { pier: 0, cut: 5 })
   for _ in 0..2900 { _ = logged.advance(16) }
   expect logged.journal.entries == [:slice(0, 5), :lull(44_992), :tick(16), :lull(1392)]
-}
-
-pub fn wait_until(edit logged: Logged, time: Int) {
-  while logged.week.harbor.now < time {
-    before = logged.week.harbor.now
-    _ = logged.advance(Step(min(time - before, 250)))
-    expect logged.week.harbor.now > before
-  }
-}
-
-// The first week, on the morning after a day for each twin, with nobody having been kept waiting.
-pub fn morning_after(twins: [Seats]) -> Logged {
-  var logged = Logged(known_seed), rehearsal = Week(known_seed)
-  for twin in twins {
-    parties = still_to_serve(rehearsal)
-    for turn, move in play_day_on_time(edit rehearsal) {
-      wait_until(edit logged, parties[turn].due_at)
-      expect logged.launch(move.split) is not none
-    }
-
-    rehearsal.open_next_day(twin)
-    logged.open_next_day(twin)
-  }
-
-  logged
-}
-
-// The same week on the evening before that, with the last twin still to choose.
-pub fn evening_after(twins: [Seats]) -> Logged {
-  var kept = morning_after(twins).journal
-  _ = kept.entries.pop()
-  replay(kept) else panic("it was refused")
-}
-
-// A Sunday with 68, 16, 30 and 60 on the piers, 18 and 54 on a coach that's here, and a coach of
-// four next. Its split, 16 = 5 + 11, strands the 30 and the 18. The rest have no pair already.
-pub fn careless_sunday() -> (Logged, Split) {
-  var logged = morning_after([5, 13, 19, 29, 37])
-  moves = [(0, 2, 5), (1, 3, 19), (16, 2, 19), (21, 0, 7), (21, 1, 5), (32, 1, 31)]
-  for (second, pier, people) in moves {
-    wait_until(edit logged, second * 1000)
-    expect logged.launch(Split { pier, cut: people }) is not none
-    _ = logged.advance(0)
-  }
-
-  wait_until(edit logged, 36_000)
-  (logged, Split { pier: 1, cut: 5 })
 }
 
 fn standing(played: Week) -> (Day, Harbor, Int, List<Trip>, List<Loss>) {

@@ -1,10 +1,10 @@
 // Tests of opening a link to a week.
 import test_tabs { BrowserTab, becomes_true, css, open_blank_tab, open_tab, wait }
-import ./journal { evening_after, morning_after }
 import ./player {
   boats_in, key_in, lose_first_tuesday, open_kept, open_quick_tab, patience, sail_again,
   serve_coach, slice, slice_somebody, stars, waiting,
 }
+import ./sample_weeks { evening_after, morning_after }
 
 with test_tabs
 

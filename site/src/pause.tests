@@ -1,8 +1,8 @@
 import test_tabs { BrowserTab, css, open_tab, role, wait }
 import ./harbor { Split }
-import ./journal { morning_after }
-import ./phone { check_in_view, overlaps, phones }
+import ./measures { check_in_view, overlaps, phones }
 import ./player { key_in, open_kept, open_quick_tab, waiting }
+import ./sample_weeks { morning_after }
 
 with test_tabs
 

@@ -1,42 +1,20 @@
 // Tests of what a phone shows, upright and on its side.
-import test_tabs { BoundingBox, BrowserTab, becomes_true, css, wait }
+import test_tabs { BrowserTab, becomes_true, css, wait }
 import ./cut { shortest_line }
 import ./harbor { Harbor, Split }
-import ./journal { Logged, careless_sunday, evening_after, morning_after, splits, wait_until }
+import ./journal { Logged }
+import ./measures { check_in_view, figures, is_within, overlaps, phones }
 import ./player { advice_line, key_in, key_to, open_kept, play_moves, review_column }
-import ./primes { Seats }
+import ./sample_weeks {
+  careless_sunday, evening_after, morning_after, splits, sunday_twins, wait_until,
+}
 import ./warning
 import ./way { every_way }
 import ./week { play_day_on_time, still_to_serve }
 
 with test_tabs
 
-pub const phones: List<(Int, Int)> = [(320, 680), (360, 680), (667, 375), (800, 380)]
-
-fn is_within(box: BoundingBox, width: Int, height: Int) -> Bool {
-  box.x >= -0.5
-    and box.y >= -0.5
-    and box.x + box.width <= F64(width) + 0.5
-    and box.y + box.height <= F64(height) + 0.5
-}
-
 const everything = ".day, .carried, .stars, .controls > *, .moored .sailboat, .marker, .advice, .pier, .sign, .crowd, .tag, .count, .coach, .mark, .practice, .hint"
-
-// The words and figures, and the ring that counts down a party's patience.
-pub const figures = ".day b, .carried b, .stars, .controls > *, .moored text, .marker > *, .advice, .sign, .tag, .count, .due, .coach b, .toast:last-child, .practice, .hint"
-
-pub fn overlaps(boxes: [BoundingBox]) -> List<(BoundingBox, BoundingBox)> {
-  var found = List<(BoundingBox, BoundingBox)>()
-  for i, a in boxes {
-    for b in boxes[..i] {
-      across = min(a.x + a.width, b.x + b.width) - max(a.x, b.x)
-      down = min(a.y + a.height, b.y + b.height) - max(a.y, b.y)
-      if across > 0.5 and down > 0.5 { found.push((a, b)) }
-    }
-  }
-
-  found
-}
 
 // Checks the window as it stands against the harbor that it should show.
 fn check_window(tab: BrowserTab, today: Harbor, width: Int, height: Int) {
@@ -85,11 +63,9 @@ fn check_phones(kept: Logged, cuts: [Split]) {
   }
 }
 
-pub const twins: List<Seats> = [5, 13, 19, 29, 37]
-
 test "on every day, a phone shows all that a player needs, whole and uncovered" {
   set_time_limit(5m)
-  var kept = morning_after(twins[..each(0..6)])
+  var kept = morning_after(sunday_twins[..each(0..6)])
   _ = kept.launch(splits(kept.week)[0])
   wait_until(edit kept, 16_000)
 
@@ -107,7 +83,7 @@ test "on every day, a phone shows all that a player needs, whole and uncovered" 
 
 test "on a phone, Sunday's 41 is whole when it's chosen, with every boat in" {
   set_time_limit(5m)
-  kept = morning_after(twins)
+  kept = morning_after(sunday_twins)
   split = Split { pier: 0, cut: 41 }
   expect splits(kept.week).has(split)
   check_phones(kept, [split])
@@ -123,7 +99,7 @@ test "on a Sunday with a coach of four next, a phone shows the marks and a long 
 
 test "on a phone, the notices that parties have given up cover nothing" {
   set_time_limit(5m)
-  var kept = morning_after(twins)
+  var kept = morning_after(sunday_twins)
   if each(false, true) { kept.sail_again(:sunday) }
   _ = kept.launch(splits(kept.week)[0])
   wait_until(edit kept, 21_500)
@@ -143,7 +119,7 @@ test "on a phone, the notices that parties have given up cover nothing" {
 
 test "on a phone, the logbook shows every column whole, without a sideways scroll" {
   set_time_limit(5m)
-  kept = morning_after(twins)
+  kept = morning_after(sunday_twins)
   tab = open_kept(kept)
   tab.click("Untimed")
   key_in(tab, 0, 11)
@@ -169,7 +145,7 @@ test "on a phone, the logbook shows every column whole, without a sideways scrol
 
 test "on a practice Sunday, a tap on Hint shows its cut, with all that a phone showed before" {
   set_time_limit(5m)
-  var kept = morning_after(twins)
+  var kept = morning_after(sunday_twins)
   kept.sail_again(:sunday)
   expect every_way(kept.week.fleet_seats(), still_to_serve(kept.week)).any(way => way[0] == 11)
   tab = open_kept(kept)
@@ -220,9 +196,9 @@ test "on a phone, Sunday's review has all 20 rows and its buttons, without a sid
 test "on a phone, no sum in Sunday's review is broken across lines" {
   set_time_limit(5m)
   is_sound = each(true, false)
-  tab = open_kept(if is_sound { morning_after(twins) } else { careless_sunday().0 })
+  tab = open_kept(if is_sound { morning_after(sunday_twins) } else { careless_sunday().0 })
   if is_sound {
-    var rehearsal = morning_after(twins).week
+    var rehearsal = morning_after(sunday_twins).week
     play_moves(tab, play_day_on_time(edit rehearsal))
   }
 
@@ -244,15 +220,10 @@ test "on a phone, no sum in Sunday's review is broken across lines" {
   }
 }
 
-pub fn check_in_view(tab: BrowserTab, selector: Str, count: Int, width: Int, height: Int) {
-  boxes = tab.bounding_boxes(css(selector))
-  expect boxes.size == count and boxes.filter(box => not is_within(box, width, height)) == []
-}
-
 test "on every evening, all of the boatyard's buttons show without scrolling" {
   set_time_limit(5m)
   evening = each(1..6)
-  tab = open_kept(evening_after(twins[..evening]))
+  tab = open_kept(evening_after(sunday_twins[..evening]))
   for (width, height) in phones + [(1280, 600), (1280, 680)] {
     tab.resize(width, height)
     wait(1s)
@@ -268,7 +239,7 @@ test "on every evening, all of the boatyard's buttons show without scrolling" {
 
 test "on the other days too, the Hint button and Practice cover nothing" {
   set_time_limit(5m)
-  var kept = morning_after(twins[..each(0..5)])
+  var kept = morning_after(sunday_twins[..each(0..5)])
   kept.sail_again(kept.week.day)
   check_phones(kept, splits(kept.week).sorted_by(split => split.cut)[..1])
 }

@@ -4,6 +4,7 @@ import ./player {
   play_days_on_time, point, slice, wait_for_party, waiting,
 }
 import ./primes { Seats }
+import ./sample_weeks { sunday_twins }
 import ./warning { can_seat, without }
 
 with test_tabs
@@ -230,7 +231,7 @@ test "as each of Sunday's coaches comes, every cut marks what a plain model does
   set_time_limit(5m)
   tab = open_quick_tab()
   var seen = List<Marks>()
-  for move in play_days_on_time(tab, [5, 13, 19, 29, 37]) {
+  for move in play_days_on_time(tab, sunday_twins) {
     wait_for_party(tab, move)
     if waiting(tab).size == 4 { seen += check_every_cut(tab) }
     key_in(tab, move.split.pier, move.split.cut)
@@ -244,7 +245,7 @@ test "as each of Sunday's coaches comes, every cut marks what a plain model does
 test "while a coach waits for piers, every cut marks what a plain model does" {
   set_time_limit(5m)
   tab = open_quick_tab()
-  moves = play_days_on_time(tab, [5, 13, 19, 29, 37])
+  moves = play_days_on_time(tab, sunday_twins)
   key_in(tab, moves[0].split.pier, moves[0].split.cut)
   wait(16.6s)
   var seen = check_every_cut(tab)

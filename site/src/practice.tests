@@ -1,13 +1,14 @@
 // Tests of sailing a day again, and of the practice week that follows, with its hints.
 import test_tabs { BrowserTab, becomes_true, css, open_tab, wait }
-import ./journal { evening_after, morning_after }
 import ./player {
   advice_line, party, serve_coach, boats_in, key_in, key_to, lose_first_tuesday, open_kept,
   open_quick_tab, play_careless_wednesday, play_moves, play_sound_tuesday, sail_again, stars,
   waiting,
 }
 import ./primes { Seats }
+import ./sample_weeks { evening_after, morning_after }
 import ./week { play_day_on_time }
+import ./journal
 
 with test_tabs
 

@@ -1,7 +1,7 @@
 import random
 import ./harbor { Split }
-import ./journal { morning_after, splits, wait_until }
 import ./pace { Step }
+import ./sample_weeks { morning_after, splits, wait_until }
 import ./week { known_seed, still_to_serve }
 
 fn slice(edit logged: Logged, pier: Int, cut: Int) {

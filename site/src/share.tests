@@ -1,5 +1,5 @@
 import test_tabs { BrowserTab, becomes_true, css, open_tab, wait }
-import ./phone { check_in_view, phones }
+import ./measures { check_in_view, phones }
 import ./player { key_in, lose_first_tuesday, open_quick_tab, sail_again, waiting }
 
 with test_tabs

@@ -1,10 +1,11 @@
 // Tests of a browser's one week, in several tabs.
 import json
 import test_tabs { BrowserTab, css, open_tab, role, wait }
-import ./journal { Journal, Logged, evening_after }
+import ./journal { Journal, Logged }
 import ./player {
   key_in, lose_first_tuesday, open_kept, open_quick_tab, party, sail_again, slice_somebody, waiting,
 }
+import ./sample_weeks { evening_after }
 
 with test_tabs
 

@@ -1,9 +1,9 @@
 // Tests of what shows without scrolling in a window that's larger than a phone's.
 import test_tabs { BrowserTab, css, wait }
 import ./harbor { Harbor }
-import ./journal { careless_sunday, morning_after, splits, wait_until }
-import ./phone { check_in_view, figures, overlaps, twins }
+import ./measures { check_in_view, figures, overlaps }
 import ./player { key_to, open_kept }
+import ./sample_weeks { careless_sunday, morning_after, splits, sunday_twins, wait_until }
 
 with test_tabs
 
@@ -21,7 +21,7 @@ fn check_fit(tab: BrowserTab, today: Harbor, width: Int, height: Int) {
 test "a small laptop shows the boats, the advice, four piers and the coaches" {
   set_time_limit(2m)
   is_sunday = each(false, true)
-  var kept = morning_after(twins[..if is_sunday { 5 } else { 0 }])
+  var kept = morning_after(sunday_twins[..if is_sunday { 5 } else { 0 }])
   if is_sunday { kept.sail_again(:sunday) }
   tab = open_kept(kept)
   for (width, height) in [(1280, 590), (1366, 625), (960, 540), (667, 500)] {
@@ -53,7 +53,7 @@ const heights: List<Int> = [375, 499, 500, 649, 650, 679, 680, 1080]
 
 test "every window from 667 × 375 up shows all that a player needs, on every day" {
   set_time_limit(5m)
-  var kept = morning_after(twins[..each(0..6)])
+  var kept = morning_after(sunday_twins[..each(0..6)])
   kept.sail_again(kept.week.day)
   _ = kept.launch(splits(kept.week)[0])
   wait_until(edit kept, 16_000)
