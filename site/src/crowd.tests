@@ -1,7 +1,7 @@
 import test_tabs { BrowserTab, becomes_true, css, open_blank_tab, open_tab, wait }
 import ./cut { shortest_line }
 import ./player {
-  advice_line, boats_in, gap_after, key_in, key_to, number, open_quick_tab, party,
+  abandon_week, advice_line, boats_in, gap_after, key_in, key_to, number, open_quick_tab, party,
   play_days_on_time, point, slice, wait_for_party, waiting,
 }
 import ./warning { without }
@@ -140,11 +140,7 @@ fn make(tab: BrowserTab, change: Change) -> List<Int> {
       tab.press("p")
       tab.press("escape")
     }
-    :week_restarts => {
-      tab.press("p")
-      tab.click("Start a new week")
-      tab.click("Abandon it")
-    }
+    :week_restarts => abandon_week(tab)
     :party_sails | :party_gives_up => {
       // Friday's second coach comes two seconds before the first one's parties give up.
       _ = play_days_on_time(tab, [7, 13, 5])

@@ -93,7 +93,7 @@ test "the frames of a lull take one entry" {
   expect logged.journal.entries == [:slice(0, 5), :lull(44_992), :tick(16), :lull(1392)]
 }
 
-fn standing(played: Week) -> (Day, Harbor, Int, List<Trip>, List<Loss>) {
+fn public_fields(played: Week) -> (Day, Harbor, Int, List<Trip>, List<Loss>) {
   (played.day, played.harbor, played.stars, played.trips, played.losses)
 }
 
@@ -126,7 +126,7 @@ test "sailing any day again gives back its morning, and the same twins bring the
   logged.sail_again(Day.all[again])
   for day in again..mornings.size {
     logged = replay(json.decode<Journal>(json.encode(logged.journal))) else panic("it was refused")
-    expect standing(logged.week) == standing(mornings[day]) and logged.is_under_way()
+    expect public_fields(logged.week) == public_fields(mornings[day]) and logged.is_under_way()
     play_carelessly(edit logged)
     expect logged.score() is none
     logged.open_next_day(logged.week.fleet_seats()[twins[day] % 7])

@@ -1,8 +1,9 @@
 // Tests of opening a link to a week.
 import test_tabs { BrowserTab, becomes_true, css, open_blank_tab, open_tab, wait }
 import ./player {
-  boats_in, key_in, lose_first_tuesday, open_kept, open_quick_tab, patience, sail_again,
-  serve_coach, slice, slice_somebody, stars, waiting,
+  abandon_week, boats_in, has_dialog, headline, key_in, lose_first_tuesday, open_kept,
+  open_quick_tab, patience, practice_first_tuesday, serve_coach, slice, slice_somebody, stars,
+  waiting,
 }
 import ./sample_weeks { evening_after, morning_after }
 
@@ -10,18 +11,15 @@ with test_tabs
 
 const no_such_week = "There's no such week."
 
-fn score(tab: BrowserTab) -> List<Text> { tab.texts(css(".day b, .carried b, .practice")) }
-fn has_dialog(tab: BrowserTab) -> Bool { tab.count(css("dialog")) > 0 }
-
 test "a link starts its week, and the twin decides the next day" {
   set_time_limit(2m)
   tab = open_quick_tab(address: "/?week=1742")
-  expect score(tab) == ["Tuesday", "0"] and waiting(tab) == ["24", "20", "26"]
+  expect headline(tab) == ["Tuesday", "0"] and waiting(tab) == ["24", "20", "26"]
   expect boats_in(tab).size == 7 and stars(tab) == "5 of 5 stars" and not has_dialog(tab)
   serve_coach(tab, ["24", "20", "26"], [11, 3, 7])
   serve_coach(tab, ["32", "14", "24"], [13, 3, 7])
   wait(2s)
-  expect score(tab) == ["Tuesday", "140"]
+  expect headline(tab) == ["Tuesday", "140"]
   tab.click("Twin the 7")
   tab.click("Open on Wednesday")
   expect waiting(tab) == ["26", "16", "16", "30"]
@@ -60,7 +58,9 @@ fn open_begun_week() -> BrowserTab {
 }
 
 fn is_begun_week(tab: BrowserTab) -> Bool {
-  score(tab) == ["Tuesday", "24"] and stars(tab) == "5 of 5 stars" and waiting(tab) == ["18", "20"]
+  headline(tab) == ["Tuesday", "24", "Week 2096"]
+    and stars(tab) == "5 of 5 stars"
+    and waiting(tab) == ["18", "20"]
 }
 
 test "the week that's under way carries on unasked, after a link to itself or to no week" {
@@ -88,7 +88,7 @@ test "a link to another week asks first, and the clock waits" {
   tab.visit("/?week=7")
   tab.click("Abandon it")
   for _ in 0..2 {
-    expect score(tab) == ["Tuesday", "0"] and waiting(tab) == ["18", "36", "18"]
+    expect headline(tab) == ["Tuesday", "0"] and waiting(tab) == ["18", "36", "18"]
     expect not has_dialog(tab) and tab.stored(:local, "week") is none
     tab.reload()
   }
@@ -161,39 +161,33 @@ test "a link in a second tab leaves the first playing, and a yes from before a s
   expect first.stored(:local, "week") == kept
   answer = each("Cancel", "Abandon it")
   second.click(answer)
-  expect score(second) == ["Tuesday", "42"]
+  expect headline(second)
+    == if answer == "Cancel" { ["Tuesday", "42", "Week 2096"] } else { ["Tuesday", "42"] }
   expect second.is_visible("Abandon this week for week 7?") == (answer == "Abandon it")
   key_in(first, 2, 3)
   first.reload()
-  expect score(first) == ["Tuesday", "62"]
+  expect headline(first) == ["Tuesday", "62", "Week 2096"]
 }
 
 const practice_notice = "You've practiced this week, so it can't set your best score."
-
-fn leave_for_new_week(tab: BrowserTab) {
-  tab.press("p")
-  tab.click("Start a new week")
-  tab.click("Abandon it")
-}
 
 test "a link to a week that was practiced opens it as practice, which sets no best" {
   set_time_limit(2m)
   tab = open_quick_tab(address: "/?week=1742")
   key_in(tab, 0, 11)
-  tab.press("p")
-  sail_again(tab, "Tuesday")
-  if each(false, true) { leave_for_new_week(tab) }
+  practice_first_tuesday(tab)
+  if each(false, true) { abandon_week(tab) }
 
   // Another week is still for a score, and so is this one in a friend's browser.
   tab.visit("/?week=2096")
   if has_dialog(tab) { tab.click("Abandon it") }
-  expect score(tab) == ["Tuesday", "0"] and not tab.is_visible(practice_notice)
-  expect score(open_tab("/?week=1742", browser: "friend")) == ["Tuesday", "0"]
+  expect headline(tab) == ["Tuesday", "0"] and not tab.is_visible(practice_notice)
+  expect headline(open_tab("/?week=1742", browser: "friend")) == ["Tuesday", "0"]
   is_begun = each(false, true)
   if is_begun { key_in(tab, 0, 5) }
   tab.visit("/?week=1742")
   if is_begun { tab.click("Abandon it") }
-  expect score(tab) == ["Tuesday", "0", "Practice"] and waiting(tab) == ["24", "20", "26"]
+  expect headline(tab) == ["Tuesday", "0", "Practice"] and waiting(tab) == ["24", "20", "26"]
   expect tab.is_visible(practice_notice)
   lose_first_tuesday(tab)
   expect tab.count(css(".results")) == 1 and tab.stored(:local, "best") is none
@@ -204,7 +198,7 @@ test "a practice week that's under way carries on after its own link" {
   kept.sail_again(:wednesday)
   tab = open_kept(kept)
   tab.visit("/?week=2096")
-  expect score(tab) == ["Wednesday", "132", "Practice"] and not has_dialog(tab)
+  expect headline(tab) == ["Wednesday", "132", "Practice"] and not has_dialog(tab)
 }
 
 test "practice from an earlier release counts for the first week, and for the one that it kept" {
@@ -212,7 +206,7 @@ test "practice from an earlier release counts for the first week, and for the on
   tab.store(:local, "practiced", "true")
   tab.store(:local, "week", `{"seed":7,"entries":[],"is_practice":true}`)
   tab.visit("/")
-  leave_for_new_week(tab)
+  abandon_week(tab)
   tab.reload()
   expect waiting(tab) != ["24", "18", "20"]
   for number in [7, 2096, 1742] {
@@ -221,21 +215,16 @@ test "practice from an earlier release counts for the first week, and for the on
   }
 }
 
-fn practice_while_full(tab: BrowserTab) {
-  tab.set_storage_full(true)
-  tab.press("p")
-  sail_again(tab, "Tuesday")
-}
-
 test "practice that began while storage was full is remembered once there's room" {
   set_time_limit(2m)
   tab = open_quick_tab(address: "/?week=1742")
   key_in(tab, 0, 11)
-  practice_while_full(tab)
+  tab.set_storage_full(true)
+  practice_first_tuesday(tab)
   tab.set_storage_full(false)
   lose_first_tuesday(tab)
   tab.visit("/?week=1742")
-  expect score(tab) == ["Tuesday", "0", "Practice"] and tab.is_visible(practice_notice)
+  expect headline(tab) == ["Tuesday", "0", "Practice"] and tab.is_visible(practice_notice)
   lose_first_tuesday(tab)
   expect tab.count(css(".results")) == 1 and tab.stored(:local, "best") is none
 }
@@ -255,9 +244,9 @@ test "once storage has worked since, a practiced week sets no best, however it c
   if rival == :week_under_way { key_in(other, 0, 11) }
   other.hide()
   key_in(tab, 0, 11)
-  practice_while_full(tab)
+  practice_first_tuesday(tab)
   tab.press("h")
-  if sequel == :slice_in_new_week { leave_for_new_week(tab) }
+  if sequel == :slice_in_new_week { abandon_week(tab) }
   if sequel == :loss {
     key_in(tab, 0, 11)
     wait(44.5s)
@@ -283,7 +272,7 @@ test "once storage has worked since, a practiced week sets no best, however it c
   for _ in 0..2 {
     if other.is_visible("Abandon it") { other.click("Abandon it") }
     if other.is_visible("Harbor rules") { other.click("Back to the lake") }
-    if score(other)[1] == "0" { key_in(other, 0, 11) }
+    if headline(other)[1] == "0" { key_in(other, 0, 11) }
   }
 
   wait(3m)

@@ -1,7 +1,7 @@
 import test_tabs { BrowserTab, css, open_tab, role, wait }
 import ./harbor { Split }
 import ./measures { check_in_view, overlaps, phones }
-import ./player { key_in, open_kept, open_quick_tab, waiting }
+import ./player { force_catch_up, key_in, open_kept, open_quick_tab, waiting }
 import ./sample_weeks { morning_after }
 
 with test_tabs
@@ -51,7 +51,7 @@ fn check_rules(tab: BrowserTab, rules: Str, count: Int, width: Int, height: Int)
   expect overlaps(tab.bounding_boxes(css("{parts}, .toast:last-child"))) == []
 }
 
-const opening = ".pause h2, .pause li:first-child"
+const first_rule = ".pause h2, .pause li:first-child"
 
 test "the rules open at their start, above the number and the buttons, and scroll to their end" {
   set_time_limit(2m)
@@ -60,7 +60,7 @@ test "the rules open at their start, above the number and the buttons, and scrol
   tab.resize(width, height)
   key_in(tab, 0, 5)
   tab.press("p")
-  check_rules(tab, opening, 7, width, height)
+  check_rules(tab, first_rule, 7, width, height)
   expect tab.texts(css(".pause h2, .pause li:first-child b, .week-number"))
     == ["Harbor rules", "Every boat is prime, and every party is even.", "Week 2096"]
   if each(false, true) { tab.press("end") } else { tab.scroll_by(css(".pause"), 0.0, 5000.0) }
@@ -93,14 +93,10 @@ test "however the pause screen opens, in any window, its first rule and its butt
         tab.visit("/?week=7")
         tab.click("Cancel")
       }
-      :catching_up => {
-        tab.hide()
-        tab.store(:local, "week-stamp", "{width + height}")
-        tab.show()
-      }
+      :catching_up => force_catch_up(tab, width + height)
     }
 
-    check_rules(tab, opening, 7, width, height)
+    check_rules(tab, first_rule, 7, width, height)
     tab.press("enter")
     wait(1s)
     expect not tab.is_visible("Harbor rules")

@@ -28,6 +28,38 @@ pub fn open_kept(kept: Logged) -> BrowserTab {
   tab
 }
 
+// Opens a tab in front of this one.
+pub fn open_over(tab: BrowserTab, address: Str) -> BrowserTab {
+  tab.hide()
+  opened = open_tab(address)
+  opened.set_frame_rate(4)
+  opened
+}
+
+pub fn switch(from: BrowserTab, to: BrowserTab) {
+  from.hide()
+  to.show()
+}
+
+// A page catches up as it's returned to, if the stamp has changed. So this brings the notice and
+// the pause screen, with the same week and no second tab. The stamp has to be a new one.
+pub fn force_catch_up(tab: BrowserTab, stamp: Int) {
+  tab.hide()
+  tab.store(:local, "week-stamp", "{stamp}")
+  tab.show()
+}
+
+// The day, the people carried and whether it's practice, and then the week's number if it shows.
+pub fn headline(tab: BrowserTab) -> List<Text> {
+  tab.texts(css(".day b, .carried b, .practice, .week-number"))
+}
+
+pub fn notices(tab: BrowserTab) -> List<Text> {
+  tab.texts(css(".toast")).map(text => text.replace(" ×", ""))
+}
+
+pub fn is_paused(tab: BrowserTab) -> Bool { tab.count(css(".pause")) == 1 }
+pub fn has_dialog(tab: BrowserTab) -> Bool { tab.count(css("dialog")) > 0 }
 pub fn party(pier: Int) -> Text { css("#party-{pier}") }
 pub fn waiting(tab: BrowserTab) -> List<Text> { tab.texts(css(".queue .size")) }
 pub fn advice_line(tab: BrowserTab) -> Text { tab.texts(css(".advice")).join("") }
@@ -174,4 +206,15 @@ pub fn review_column(tab: BrowserTab, column: Int) -> List<Text> {
 pub fn sail_again(tab: BrowserTab, day: Str) {
   tab.click("Sail {day} again")
   tab.click("Sail it again")
+}
+
+pub fn practice_first_tuesday(tab: BrowserTab) {
+  tab.press("p")
+  sail_again(tab, "Tuesday")
+}
+
+pub fn abandon_week(tab: BrowserTab) {
+  if not is_paused(tab) { tab.press("p") }
+  tab.click("Start a new week")
+  tab.click("Abandon it")
 }

@@ -1,9 +1,9 @@
 // Tests of sailing a day again, and of the practice week that follows, with its hints.
 import test_tabs { BrowserTab, becomes_true, css, open_tab, wait }
 import ./player {
-  advice_line, party, serve_coach, boats_in, key_in, key_to, lose_first_tuesday, open_kept,
-  open_quick_tab, play_careless_wednesday, play_moves, play_sound_tuesday, sail_again, stars,
-  waiting,
+  abandon_week, advice_line, boats_in, headline, key_in, key_to, lose_first_tuesday, open_kept,
+  open_quick_tab, party, play_careless_wednesday, play_moves, play_sound_tuesday,
+  practice_first_tuesday, sail_again, serve_coach, stars, waiting,
 }
 import ./primes { Seats }
 import ./sample_weeks { evening_after, morning_after }
@@ -11,8 +11,6 @@ import ./week { play_day_on_time }
 import ./journal
 
 with test_tabs
-
-fn score(tab: BrowserTab) -> List<Text> { tab.texts(css(".day b, .carried b, .practice")) }
 
 test "a day is only sailed again after asking, and its morning comes back and outlasts a reload" {
   set_time_limit(2m)
@@ -28,7 +26,7 @@ test "a day is only sailed again after asking, and its morning comes back and ou
   tab.click("Untimed")
   for _ in 0..2 {
     wait(1m)
-    expect score(tab) == ["Wednesday", "132", "Practice"] and stars(tab) == "5 of 5 stars"
+    expect headline(tab) == ["Wednesday", "132", "Practice"] and stars(tab) == "5 of 5 stars"
     expect waiting(tab) == ["24", "24", "20", "14"] and boats_in(tab).size == 9
     expect tab.texts(css(".due")) == ["in 44 s"] and tab.count(css("dialog")) == 0
     tab.reload()
@@ -44,7 +42,7 @@ test "the pause screen offers today again, from today's first slice" {
     key_in(tab, 0, 7)
     tab.press("p")
     sail_again(tab, "Wednesday")
-    expect score(tab) == ["Wednesday", "132", "Practice"] and tab.count(css(".departure")) == 0
+    expect headline(tab) == ["Wednesday", "132", "Practice"] and tab.count(css(".departure")) == 0
   }
 }
 
@@ -55,7 +53,7 @@ test "a practice week sets no best, even after a reload, and logs only the secon
   tab.click("Review Tuesday")
   sail_again(tab, "Tuesday")
   tab.reload()
-  expect score(tab) == ["Tuesday", "0", "Practice"] and stars(tab) == "5 of 5 stars"
+  expect headline(tab) == ["Tuesday", "0", "Practice"] and stars(tab) == "5 of 5 stars"
   play_sound_tuesday(tab)
   tab.click("Twin the 7")
   tab.click("Open on Wednesday")
@@ -70,20 +68,20 @@ test "a practice week sets no best, even after a reload, and logs only the secon
   expect tab.texts(css("td:nth-child(4)"))
     == ["5 + 19", "7 + 11", "3 + 17", "7 + 17", "11 + 19", "3 + 13", "5 + 19"]
   tab.click("Sail a new week")
-  expect score(tab) == ["Tuesday", "0"]
+  expect headline(tab) == ["Tuesday", "0"]
 }
 
 test "the results go back to an earlier day, and the same twins bring the same Friday" {
   set_time_limit(5m)
   tab = open_kept(morning_after([7, 3, 13]))
   friday = (boats_in(tab), waiting(tab), tab.texts(css(".coach > *")))
-  expect friday.1 == ["14", "34", "26", "36"] and score(tab) == ["Friday", "610"]
+  expect friday.1 == ["14", "34", "26", "36"] and headline(tab) == ["Friday", "610"]
   tab.click("Untimed")
   key_in(tab, 0, 3)
   expect becomes_true(2m, () => tab.count(css(".results")) == 1)
   tab.click("Review Wednesday")
   sail_again(tab, "Wednesday")
-  expect score(tab) == ["Wednesday", "132", "Practice"] and boats_in(tab).size == 9
+  expect headline(tab) == ["Wednesday", "132", "Practice"] and boats_in(tab).size == 9
   var rehearsal = morning_after([7]).week
   for twin in [Seats(3), 13] {
     play_moves(tab, play_day_on_time(edit rehearsal))
@@ -93,12 +91,7 @@ test "the results go back to an earlier day, and the same twins bring the same F
   }
 
   expect (boats_in(tab), waiting(tab), tab.texts(css(".coach > *"))) == friday
-  expect score(tab) == ["Friday", "610", "Practice"] and tab.stored(:local, "best") == "624"
-}
-
-fn practice_first_tuesday(tab: BrowserTab) {
-  tab.press("p")
-  sail_again(tab, "Tuesday")
+  expect headline(tab) == ["Friday", "610", "Practice"] and tab.stored(:local, "best") == "624"
 }
 
 test "a first week that was practice claims no best, and doesn't come round again for one" {
@@ -108,7 +101,7 @@ test "a first week that was practice claims no best, and doesn't come round agai
   lose_first_tuesday(tab)
   expect tab.texts(css(".best")) == ["Practice This week doesn't count for a score."]
   tab.reload()
-  expect tab.stored(:local, "best") is none and score(tab) == ["Tuesday", "0"]
+  expect tab.stored(:local, "best") is none and headline(tab) == ["Tuesday", "0"]
   expect waiting(tab).size == 3 and waiting(tab) != ["24", "18", "20"]
 }
 
@@ -118,9 +111,9 @@ test "if practice can't be saved, a reload doesn't bring the week back for a sco
   tab.set_storage_full(true)
   tab.press("p")
   sail_again(tab, "Wednesday")
-  expect tab.count(css(".toast")) == 1 and score(tab) == ["Wednesday", "132", "Practice"]
+  expect tab.count(css(".toast")) == 1 and headline(tab) == ["Wednesday", "132", "Practice"]
   tab.reload()
-  expect score(tab) == ["Tuesday", "0"]
+  expect headline(tab) == ["Tuesday", "0"]
 }
 
 test "abandoning a week in one tab spares the practice that another has made of it" {
@@ -129,10 +122,9 @@ test "abandoning a week in one tab spares the practice that another has made of 
   key_in(first, 0, 5)
   second = open_tab("/")
   practice_first_tuesday(first)
-  second.click("Start a new week")
-  second.click("Abandon it")
+  abandon_week(second)
   first.reload()
-  expect score(first) == ["Tuesday", "0", "Practice"] and waiting(first) == ["24", "18", "20"]
+  expect headline(first) == ["Tuesday", "0", "Practice"] and waiting(first) == ["24", "18", "20"]
 }
 
 fn cut_shown(tab: BrowserTab) -> List<Text> { tab.texts(css(".count")) }
@@ -147,9 +139,7 @@ test "only a practice week has hints" {
     practice_first_tuesday(tab)
   }
 
-  tab.press("p")
-  tab.click("Start a new week")
-  tab.click("Abandon it")
+  abandon_week(tab)
   tab.press("h")
   expect not tab.is_visible("Hint") and cut_shown(tab) == []
 }
@@ -170,7 +160,8 @@ test "H and Enter serve a whole Wednesday, and Thursday is the same as with no s
   expect tab.texts(css(".summary")) == ["8 parties sailed, with 180 people. Nobody gave up."]
   tab.click("Twin the 3")
   tab.click("Open on Thursday")
-  expect score(tab) == ["Thursday", "312", "Practice"] and waiting(tab) == ["20", "14", "28", "26"]
+  expect headline(tab) == ["Thursday", "312", "Practice"]
+    and waiting(tab) == ["20", "14", "28", "26"]
 }
 
 test "a hint only aims, and after a wrong turn it names that instead" {
@@ -183,7 +174,7 @@ test "a hint only aims, and after a wrong turn it names that instead" {
   tab.press("h")
   wait(5s)
   expect advice_line(tab) == "24 = 5 + 19 fills two boats, and strands nobody who's waiting."
-  expect cut_shown(tab) == ["5", "19"] and score(tab) == ["Tuesday", "0", "Practice"]
+  expect cut_shown(tab) == ["5", "19"] and headline(tab) == ["Tuesday", "0", "Practice"]
   tab.press("enter")
   for (pier, people) in [(1, 7), (2, 3)] { key_in(tab, pier, people) }
   wait(2s)

@@ -1,16 +1,14 @@
 // Tests of the week that the browser keeps.
 import test_tabs { BrowserTab, becomes_true, css, open_tab, wait }
 import ./player {
-  key_in, lose_first_tuesday, number, open_quick_tab, party, patience, pier_sizes,
-  play_first_tuesday, stars, wait_for_party, waiting,
+  abandon_week, headline, is_paused, key_in, lose_first_tuesday, number, open_quick_tab, party,
+  patience, pier_sizes, play_first_tuesday, stars, wait_for_party, waiting,
 }
 import ./primes { Seats }
 import ./tally
 import ./week { Week, known_seed, play_day_on_time }
 
 with test_tabs
-
-fn is_paused(tab: BrowserTab) -> Bool { tab.count(css(".pause")) == 1 }
 
 test "a week comes back paused in the day, and in the boatyard in the evening" {
   set_time_limit(2m)
@@ -44,7 +42,7 @@ test "a week comes back paused in the day, and in the boatyard in the evening" {
 }
 
 // What a reload has to leave just as it is.
-fn standing(tab: BrowserTab) -> (List<Text>, Text, List<Int>) {
+fn lasting_state(tab: BrowserTab) -> (List<Text>, Text, List<Int>) {
   (tab.texts(css(".day b, .carried b, .boat text, .coach b")), stars(tab), pier_sizes(tab))
 }
 
@@ -111,12 +109,12 @@ test "whenever the page is closed, the week comes back as it was, to within two 
   juncture = each(Juncture.all)
   old_tab = open_quick_tab()
   play_until(old_tab, juncture)
-  before = standing(old_tab)
+  before = lasting_state(old_tab)
   times_before = countdowns(old_tab)
   old_tab.close()
   wait(1h)
   tab = open_tab("/")
-  expect standing(tab) == before
+  expect lasting_state(tab) == before
   for i, seconds in countdowns(tab) { expect 0 <= seconds - times_before[i] <= 2 }
   if juncture is :first_slice | :later_slice | :party_gives_up | :second_day {
     expect countdowns(tab) == times_before
@@ -155,16 +153,10 @@ test "a week that's reloaded after every slice brings the same parties, and logs
 }
 
 fn is_new_week(tab: BrowserTab) -> Bool {
-  tab.texts(css(".day b, .carried b")) == ["Tuesday", "0"]
+  headline(tab) == ["Tuesday", "0"]
     and stars(tab) == "5 of 5 stars"
     and waiting(tab).size == 3
     and not is_paused(tab)
-}
-
-fn abandon_week(tab: BrowserTab) {
-  if not is_paused(tab) { tab.press("p") }
-  tab.click("Start a new week")
-  tab.click("Abandon it")
 }
 
 test "a week that has ended or been abandoned doesn't come back, even if storage has filled up" {
@@ -255,10 +247,10 @@ test "abandoning a week in one tab spares a different week that another has kept
 
   second.press("p")
   expect second.texts(css(".carried b")) != ["0"]
-  kept = standing(second)
+  kept = lasting_state(second)
   other = each(first, third)
   abandon_week(other)
-  expect standing(other) == kept
+  expect lasting_state(other) == kept
   second.reload()
-  expect standing(second) == kept
+  expect lasting_state(second) == kept
 }

@@ -1,6 +1,7 @@
-import test_tabs { BrowserTab, becomes_true, css, open_tab }
+import test_tabs { BrowserTab, becomes_true, open_tab }
 import ./player {
-  key_in, lose_first_tuesday, open_quick_tab, play_days_on_time, play_moves, stars, waiting,
+  headline, key_in, lose_first_tuesday, open_quick_tab, play_days_on_time, play_moves, stars,
+  waiting,
 }
 
 with test_tabs
@@ -59,5 +60,5 @@ test "however a week ends, its score is saved at once, and a reload opens a new 
   score = end_week(tab, each(Ending.all))
   tab.reload()
   expect tab.stored(:local, "best") == "{score}"
-  expect tab.texts(css(".day b, .carried b")) == ["Tuesday", "0"]
+  expect headline(tab) == ["Tuesday", "0"]
 }

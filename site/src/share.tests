@@ -1,6 +1,6 @@
 import test_tabs { BrowserTab, becomes_true, css, open_tab, wait }
 import ./measures { check_in_view, phones }
-import ./player { key_in, lose_first_tuesday, open_quick_tab, sail_again, waiting }
+import ./player { key_in, lose_first_tuesday, open_quick_tab, practice_first_tuesday, waiting }
 
 with test_tabs
 
@@ -39,8 +39,7 @@ test "a link has nothing of the address that it came by, or of how the week went
   expect week_shown(tab) == "Week 7" and tab.copied() == "{site}/?week=7"
   tab.click("Back to the lake")
   key_in(tab, 0, 7)
-  tab.press("p")
-  sail_again(tab, "Tuesday")
+  practice_first_tuesday(tab)
   tab.set_clipboard("")
   tab.press("p")
   tab.click("Copy link")
@@ -94,7 +93,7 @@ fn open_on_phone(width: Int, height: Int, is_over: Bool) -> BrowserTab {
   tab
 }
 
-fn check_fit(tab: BrowserTab, count: Int, width: Int, height: Int) {
+fn check_share_fits(tab: BrowserTab, count: Int, width: Int, height: Int) {
   expect not tab.overflows_horizontally(css("html, .pause, .results, .share, .share *"))
   check_in_view(tab, ".week-number, .share button, {link_field}", count, width, height)
 }
@@ -104,12 +103,12 @@ test "a phone shows the whole number and the button, with no sideways scroll" {
   (width, height) = each(phones)
   is_over = each(false, true)
   tab = open_on_phone(width, height, is_over)
-  check_fit(tab, 2, width, height)
+  check_share_fits(tab, 2, width, height)
   tab.tap("Copy link")
   wait(500ms)
   expect tab.copied() == "{site}/?week=999999999" and tab.is_visible("Link copied")
   check_in_view(tab, ".share [role=status]", 1, width, height)
-  check_fit(tab, 2, width, height)
+  check_share_fits(tab, 2, width, height)
 }
 
 test "a phone shows all of a link that wasn't copied" with Copier = RefusingCopier {} {
@@ -119,5 +118,5 @@ test "a phone shows all of a link that wasn't copied" with Copier = RefusingCopi
   tab = open_on_phone(width, height, is_over)
   tab.tap("Copy link")
   wait(500ms)
-  check_fit(tab, 3, width, height)
+  check_share_fits(tab, 3, width, height)
 }

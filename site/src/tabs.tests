@@ -3,35 +3,14 @@ import json
 import test_tabs { BrowserTab, css, open_tab, role, wait }
 import ./journal { Journal, Logged }
 import ./player {
-  key_in, lose_first_tuesday, open_kept, open_quick_tab, party, sail_again, slice_somebody, waiting,
+  abandon_week, headline, key_in, lose_first_tuesday, notices, open_kept, open_over, open_quick_tab,
+  party, sail_again, slice_somebody, switch, waiting,
 }
 import ./sample_weeks { evening_after }
 
 with test_tabs
 
 const moved_on = "Play has moved on in another tab or page."
-
-// The day, the people carried and whether it's practice, and then the pause screen's number.
-fn standing(tab: BrowserTab) -> List<Text> {
-  tab.texts(css(".day b, .carried b, .practice, .week-number"))
-}
-
-fn notices(tab: BrowserTab) -> List<Text> {
-  tab.texts(css(".toast")).map(text => text.replace(" ×", ""))
-}
-
-// Opens a tab in front of this one.
-fn open_over(tab: BrowserTab, address: Str) -> BrowserTab {
-  tab.hide()
-  opened = open_tab(address)
-  opened.set_frame_rate(4)
-  opened
-}
-
-fn switch(from: BrowserTab, to: BrowserTab) {
-  from.hide()
-  to.show()
-}
 
 test "a tab that was left running catches up with the week that was chosen in another" {
   first = open_quick_tab()
@@ -43,12 +22,12 @@ test "a tab that was left running catches up with the week that was chosen in an
   wait(1m)
   switch(second, first)
   wait(2s)
-  expect standing(first) == ["Tuesday", "44", "Week 1742"] and waiting(first) == ["26"]
+  expect headline(first) == ["Tuesday", "44", "Week 1742"] and waiting(first) == ["26"]
   expect first.is_visible(moved_on)
   first.close()
   second.show()
   second.reload()
-  expect standing(second) == ["Tuesday", "44", "Week 1742"] and waiting(second) == ["26"]
+  expect headline(second) == ["Tuesday", "44", "Week 1742"] and waiting(second) == ["26"]
 }
 
 test "cancelling a link's question gives the week as another tab has left it" {
@@ -60,11 +39,11 @@ test "cancelling a link's question gives the week as another tab has left it" {
   first.close()
   second.show()
   second.click("Cancel")
-  expect standing(second) == ["Tuesday", "62", "Week 2096"] and second.is_visible(moved_on)
+  expect headline(second) == ["Tuesday", "62", "Week 2096"] and second.is_visible(moved_on)
   second.click("Back to the lake")
   wait(2s)
   second.reload()
-  expect standing(second) == ["Tuesday", "62", "Week 2096"]
+  expect headline(second) == ["Tuesday", "62", "Week 2096"]
 }
 
 test "a first slice in a link's tab asks about the week that another has begun since" {
@@ -78,7 +57,7 @@ test "a first slice in a link's tab asks about the week that another has begun s
   expect first.is_visible("Abandon this week for week 1742?") and first.is_visible(moved_on)
   expect first.stored(:local, "week") == kept
   first.click("Cancel")
-  expect standing(first) == ["Tuesday", "24", "Week 2096"] and waiting(first) == ["18", "20"]
+  expect headline(first) == ["Tuesday", "24", "Week 2096"] and waiting(first) == ["18", "20"]
 }
 
 test "the tap that brings a link's question doesn't answer it too" {
@@ -105,12 +84,6 @@ test "the tap that brings a link's question doesn't answer it too" {
   expect first.is_visible("Abandon this week for week 7?") and first.stored(:local, "week") == kept
 }
 
-fn abandon_week(tab: BrowserTab) {
-  tab.press("p")
-  tab.click("Start a new week")
-  tab.click("Abandon it")
-}
-
 test "a week that has ended or been abandoned elsewhere doesn't come back, and there's a notice" {
   set_time_limit(2m)
   first = open_quick_tab()
@@ -135,7 +108,7 @@ test "a week that has ended or been abandoned elsewhere doesn't come back, and t
   }
 
   if not first.is_visible(moved_on) { key_in(first, 2, 3) }
-  expect first.is_visible(moved_on) and standing(first) == ["Tuesday", "0"]
+  expect first.is_visible(moved_on) and headline(first) == ["Tuesday", "0"]
   expect first.stored(:local, "week") is none
 }
 
@@ -146,7 +119,7 @@ test "a twin that's chosen in an old boatyard opens no day" {
   second.click("Open on Wednesday")
   key_in(second, 0, 7)
   first.click("Open on Wednesday")
-  expect standing(first) == ["Wednesday", "156", "Week 2096"] and first.is_visible(moved_on)
+  expect headline(first) == ["Wednesday", "156", "Week 2096"] and first.is_visible(moved_on)
 }
 
 test "a paused page catches up as it's returned to, and its question goes" {
@@ -161,7 +134,7 @@ test "a paused page catches up as it's returned to, and its question goes" {
   second.press("h")
   wait(1m)
   switch(second, first)
-  expect standing(first) == ["Tuesday", "0", "Practice"] and waiting(first) == ["24", "18", "20"]
+  expect headline(first) == ["Tuesday", "0", "Practice"] and waiting(first) == ["24", "18", "20"]
   expect notices(first) == [moved_on] and first.count(css("dialog")) == 0
   lose_first_tuesday(first)
   expect first.count(css(".results")) == 1 and first.stored(:local, "best") is none
@@ -202,7 +175,7 @@ test "results stay until they're left or a day is sailed again, which brings the
     first.click("Sail a new week")
   }
 
-  expect standing(first) == ["Tuesday", "24", "Week 2096"] and first.is_visible(moved_on)
+  expect headline(first) == ["Tuesday", "24", "Week 2096"] and first.is_visible(moved_on)
   expect first.count(css("dialog")) == 1 and first.stored(:local, "week") == kept
 }
 
@@ -227,7 +200,7 @@ test "a tab carries on if another has only looked, even with full storage" {
   switch(second, first)
   wait(2s)
   key_in(first, 2, 3)
-  expect standing(first) == ["Tuesday", "62"] and not first.is_visible(moved_on)
+  expect headline(first) == ["Tuesday", "62"] and not first.is_visible(moved_on)
 }
 
 type Move =
@@ -272,11 +245,11 @@ fn make(tab: BrowserTab, move: Move) {
     }
     :slice => {
       if has(tab, ".pause") { tab.click("Back to the lake") }
-      before = standing(tab)
+      before = headline(tab)
 
       // A party that can sail does, unless the page says why it didn't.
       if not has(tab, "dialog, .results") and slice_somebody(tab) {
-        expect standing(tab) != before or tab.is_visible(moved_on)
+        expect headline(tab) != before or tab.is_visible(moved_on)
       }
     }
     :pause => tab.press("p")
@@ -293,7 +266,7 @@ fn make(tab: BrowserTab, move: Move) {
   }
 }
 
-fn kept_week(tab: BrowserTab) -> Logged? {
+fn stored_week(tab: BrowserTab) -> Logged? {
   journal.replay(try json.try_decode<Journal>(try tab.stored(:local, "week")))
 }
 
@@ -323,13 +296,13 @@ test "whatever two tabs do, the kept week only goes forward, until it ends or th
   for turn in [Turn { is_in_second: false, move: :slice }] + turns + turns {
     (tab, other) = if turn.is_in_second { (tabs[1], tabs[0]) } else { (tabs[0], tabs[1]) }
     if not is_side_by_side { switch(other, tab) }
-    before = kept_week(tab)
+    before = stored_week(tab)
     is_agreed =
       turn.move == :yes and has(tab, ".confirm") and before is some(kept) and shows(tab, kept)
     were_over = tabs.count(it => has(it, ".results"))
     make(tab, turn.move)
     if before is some(earlier) and not is_agreed {
-      match kept_week(tab) {
+      match stored_week(tab) {
         some(later) => expect carries_on(earlier, later)
         none => expect tabs.count(it => has(it, ".results")) > were_over
       }

@@ -2,7 +2,7 @@
 import test_tabs { BrowserTab, css, wait }
 import ./harbor { Harbor }
 import ./measures { check_in_view, figures, overlaps }
-import ./player { key_to, open_kept }
+import ./player { force_catch_up, key_to, open_kept }
 import ./sample_weeks { careless_sunday, morning_after, splits, sunday_twins, wait_until }
 
 with test_tabs
@@ -36,9 +36,9 @@ test "in a short window, the marks, a long line of advice and a notice all show,
   (kept, split) = careless_sunday()
   (width, height) = each((1280, 590), (1000, 500), (700, 500), (667, 500))
   tab = open_kept(kept)
-  tab.store(:local, "week-stamp", "1")
-  tab.hide()
-  tab.show()
+
+  // This is for its notice.
+  force_catch_up(tab, 1)
   tab.click("Back to the lake")
   tab.resize(width, height)
   wait(1s)
