@@ -1,9 +1,8 @@
 // Tests of the page as a whole.
-import test_tabs { BrowserTab, css, open_tab, wait }
-import ./measures { overlaps }
+import test_tabs { BrowserTab, css, wait }
 import ./player {
-  boats_in, key_in, lose_first_tuesday, number, open_quick_tab, party, pier_sizes,
-  play_days_on_time, play_moves, stars, waiting,
+  boats_in, key_in, number, open_quick_tab, party, pier_sizes, play_days_on_time, play_moves, stars,
+  waiting,
 }
 
 with test_tabs
@@ -101,44 +100,6 @@ test "the rest of a double click doesn't fall on the party that takes the pier" 
   wait(300ms)
   tab.click(party(pier))
   expect tab.texts(css(".carried b")) != carried or tab.count(css(".refused")) == 1
-}
-
-test "the lake and the results fit a phone" {
-  tab = open_tab("/")
-  tab.resize(360, 680)
-  road = tab.bounding_box(css(".road"))
-  expect road.y + road.height <= 681.0
-  for box in tab.bounding_boxes(css(".boat, .crowd, .tag, .controls")) {
-    expect box.x >= 0.0 and box.x + box.width <= 360.0
-  }
-
-  lose_first_tuesday(tab)
-  expect not tab.overflows_horizontally(css(".results"))
-}
-
-// Wednesday has the longest name, and a full coach.
-test "in windows from a narrow phone's up, what a player reads is whole and uncovered" {
-  set_time_limit(2m)
-  tab = open_quick_tab()
-  _ = play_days_on_time(tab, [7])
-
-  // A party that a resize moves from under the pointer loses its cut, so the pointer rests aside.
-  tab.hover(css("h1"))
-  tab.press("1")
-  wait(1s)
-  for (width, height) in [(320, 680), (360, 680), (390, 750), (768, 1024), (1280, 680)] {
-    tab.resize(width, height)
-    coach = tab.bounding_boxes(css(".coach b"))
-    rest = tab.bounding_boxes(css(".day, .carried, .stars, .advice, .count, .size, .tag, .due"))
-    expect coach.size == 4 and rest.size == 15
-    boxes = coach + rest
-    for box in boxes {
-      expect box.x >= 0.0 and box.x + box.width <= F64(width) and box.y + box.height <= F64(height)
-    }
-
-    expect overlaps(boxes) == []
-    expect tab.bounding_box(css(".score")).height < 30.0
-  }
 }
 
 test "clicking and typing at random breaks nothing" {

@@ -1,16 +1,18 @@
 // Tests of what a phone shows, upright and on its side.
-import test_tabs { BrowserTab, becomes_true, css, wait }
+import test_tabs { BrowserTab, becomes_true, css, open_tab, wait }
 import ./cut { shortest_line }
 import ./harbor { Harbor, Split }
 import ./journal { Logged }
 import ./measures { check_in_view, figures, is_within, overlaps, phones }
-import ./player { advice_line, key_in, key_to, open_kept, play_moves, review_column }
+import ./player {
+  advice_line, key_in, key_to, lose_first_tuesday, open_kept, play_moves, review_column,
+}
 import ./sample_weeks {
   careless_sunday, evening_after, morning_after, splits, sunday_twins, wait_until,
 }
 import ./warning
 import ./way { every_way }
-import ./week { play_day_on_time, still_to_serve }
+import ./week { known_seed, play_day_on_time, still_to_serve }
 
 with test_tabs
 
@@ -21,6 +23,8 @@ fn check_window(tab: BrowserTab, today: Harbor, width: Int, height: Int) {
   expect tab.bounding_boxes(css("main, {everything}"))
       .filter(box => not is_within(box, width, height))
     == []
+  expect tab.bounding_boxes(css(".boat, .crowd, .tag, .controls"))
+    .all(box => box.x >= 0.0 and box.x + box.width <= F64(width))
   read = tab.bounding_boxes(css(figures))
   expect overlaps(read) == []
     and not tab.overflows_horizontally(css("header *:not(h1), .tag, .due"))
@@ -61,6 +65,15 @@ fn check_phones(kept: Logged, cuts: [Split]) {
       expect tab.bounding_boxes(css(".pier")) == piers and tab.texts(css(".count")).size == 2
     }
   }
+}
+
+test "a phone shows all of the opening screen, and a lost Tuesday's results don't scroll sideways" {
+  tab = open_tab("/")
+  tab.resize(360, 680)
+  wait(1s)
+  check_window(tab, Logged(known_seed).week.harbor, 360, 680)
+  lose_first_tuesday(tab)
+  expect not tab.overflows_horizontally(css(".results"))
 }
 
 test "on every day, a phone shows all that a player needs, whole and uncovered" {

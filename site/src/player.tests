@@ -54,6 +54,11 @@ pub fn headline(tab: BrowserTab) -> List<Text> {
   tab.texts(css(".day b, .carried b, .practice, .week-number"))
 }
 
+// What a reload has to leave just as it is.
+pub fn lasting_state(tab: BrowserTab) -> (List<Text>, Text, List<Int>) {
+  (tab.texts(css(".day b, .carried b, .boat text, .coach b")), stars(tab), pier_sizes(tab))
+}
+
 pub fn notices(tab: BrowserTab) -> List<Text> {
   tab.texts(css(".toast")).map(text => text.replace(" ×", ""))
 }

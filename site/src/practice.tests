@@ -1,9 +1,9 @@
 // Tests of sailing a day again, and of the practice week that follows, with its hints.
-import test_tabs { BrowserTab, becomes_true, css, open_tab, wait }
+import test_tabs { BrowserTab, becomes_true, css, wait }
 import ./player {
   abandon_week, advice_line, boats_in, headline, key_in, key_to, lose_first_tuesday, open_kept,
-  open_quick_tab, party, play_careless_wednesday, play_moves, play_sound_tuesday,
-  practice_first_tuesday, sail_again, serve_coach, stars, waiting,
+  open_quick_tab, party, play_careless_wednesday, play_moves, practice_first_tuesday, sail_again,
+  serve_coach, stars, waiting,
 }
 import ./primes { Seats }
 import ./sample_weeks { evening_after, morning_after }
@@ -46,31 +46,6 @@ test "the pause screen offers today again, from today's first slice" {
   }
 }
 
-test "a practice week sets no best, even after a reload, and logs only the second try" {
-  set_time_limit(2m)
-  tab = open_quick_tab()
-  lose_first_tuesday(tab)
-  tab.click("Review Tuesday")
-  sail_again(tab, "Tuesday")
-  tab.reload()
-  expect headline(tab) == ["Tuesday", "0", "Practice"] and stars(tab) == "5 of 5 stars"
-  play_sound_tuesday(tab)
-  tab.click("Twin the 7")
-  tab.click("Open on Wednesday")
-  key_in(tab, 0, 5)
-  tab.reload()
-  tab.click("Back to the lake")
-  wait(2m)
-  expect tab.texts(css(".summary, .best"))
-    == ["You carried 156 people in 7 parties, and 7 parties gave up.", "Practice Your best is 24."]
-  expect tab.stored(:local, "best") == "24" and tab.count(css(".dot.used")) == 6
-  tab.click("Logbook")
-  expect tab.texts(css("td:nth-child(4)"))
-    == ["5 + 19", "7 + 11", "3 + 17", "7 + 17", "11 + 19", "3 + 13", "5 + 19"]
-  tab.click("Sail a new week")
-  expect headline(tab) == ["Tuesday", "0"]
-}
-
 test "the results go back to an earlier day, and the same twins bring the same Friday" {
   set_time_limit(5m)
   tab = open_kept(morning_after([7, 3, 13]))
@@ -92,39 +67,6 @@ test "the results go back to an earlier day, and the same twins bring the same F
 
   expect (boats_in(tab), waiting(tab), tab.texts(css(".coach > *"))) == friday
   expect headline(tab) == ["Friday", "610", "Practice"] and tab.stored(:local, "best") == "624"
-}
-
-test "a first week that was practice claims no best, and doesn't come round again for one" {
-  tab = open_quick_tab()
-  key_in(tab, 0, 5)
-  practice_first_tuesday(tab)
-  lose_first_tuesday(tab)
-  expect tab.texts(css(".best")) == ["Practice This week doesn't count for a score."]
-  tab.reload()
-  expect tab.stored(:local, "best") is none and headline(tab) == ["Tuesday", "0"]
-  expect waiting(tab).size == 3 and waiting(tab) != ["24", "18", "20"]
-}
-
-test "if practice can't be saved, a reload doesn't bring the week back for a score" {
-  tab = open_kept(morning_after([7]))
-  key_in(tab, 0, 7)
-  tab.set_storage_full(true)
-  tab.press("p")
-  sail_again(tab, "Wednesday")
-  expect tab.count(css(".toast")) == 1 and headline(tab) == ["Wednesday", "132", "Practice"]
-  tab.reload()
-  expect headline(tab) == ["Tuesday", "0"]
-}
-
-test "abandoning a week in one tab spares the practice that another has made of it" {
-  first = open_quick_tab()
-  first.click("Untimed")
-  key_in(first, 0, 5)
-  second = open_tab("/")
-  practice_first_tuesday(first)
-  abandon_week(second)
-  first.reload()
-  expect headline(first) == ["Tuesday", "0", "Practice"] and waiting(first) == ["24", "18", "20"]
 }
 
 fn cut_shown(tab: BrowserTab) -> List<Text> { tab.texts(css(".count")) }

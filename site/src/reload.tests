@@ -1,8 +1,8 @@
 // Tests of the week that the browser keeps.
 import test_tabs { BrowserTab, becomes_true, css, open_tab, wait }
 import ./player {
-  abandon_week, headline, is_paused, key_in, lose_first_tuesday, number, open_quick_tab, party,
-  patience, pier_sizes, play_first_tuesday, stars, wait_for_party, waiting,
+  abandon_week, headline, is_paused, key_in, lasting_state, lose_first_tuesday, number,
+  open_quick_tab, party, patience, pier_sizes, play_first_tuesday, stars, wait_for_party, waiting,
 }
 import ./primes { Seats }
 import ./tally
@@ -39,11 +39,6 @@ test "a week comes back paused in the day, and in the boatyard in the evening" {
   tab.click("Twin the 7")
   tab.click("Open on Wednesday")
   expect waiting(tab) == ["24", "24", "20", "14"]
-}
-
-// What a reload has to leave just as it is.
-fn lasting_state(tab: BrowserTab) -> (List<Text>, Text, List<Int>) {
-  (tab.texts(css(".day b, .carried b, .boat text, .coach b")), stars(tab), pier_sizes(tab))
 }
 
 // The seconds left for each boat, party and coach, where one that has arrived has 0.
@@ -217,40 +212,4 @@ test "play goes on while storage is full, with one notice, and is all kept once 
   wait(1s)
   tab.reload()
   expect tab.texts(css(".carried b")) == ["42"] and waiting(tab) == ["20"]
-}
-
-test "two tabs share one week, and each catches up before it slices" {
-  first = open_quick_tab()
-  first.click("Untimed")
-  key_in(first, 0, 5)
-  second = open_tab("/")
-  second.click("Back to the lake")
-  key_in(second, 1, 7)
-  wait(3s)
-  key_in(first, 2, 3)
-  expect waiting(first) == ["20"] and is_paused(first)
-  first.click("Back to the lake")
-  key_in(first, 2, 3)
-  second.reload()
-  expect second.texts(css(".carried b")) == ["62"] and is_paused(second)
-}
-
-test "abandoning a week in one tab spares a different week that another has kept" {
-  first = open_quick_tab()
-  second = open_tab("/")
-  third = open_tab("/?week=7")
-  abandon_week(second)
-  wait(1s)
-  for people in [3, 5, 7, 11, 13, 17] {
-    if second.count(party(0)) == 1 { key_in(second, 0, people) }
-  }
-
-  second.press("p")
-  expect second.texts(css(".carried b")) != ["0"]
-  kept = lasting_state(second)
-  other = each(first, third)
-  abandon_week(other)
-  expect lasting_state(other) == kept
-  second.reload()
-  expect lasting_state(second) == kept
 }

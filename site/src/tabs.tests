@@ -3,14 +3,31 @@ import json
 import test_tabs { BrowserTab, css, open_tab, role, wait }
 import ./journal { Journal, Logged }
 import ./player {
-  abandon_week, headline, key_in, lose_first_tuesday, notices, open_kept, open_over, open_quick_tab,
-  party, sail_again, slice_somebody, switch, waiting,
+  abandon_week, headline, is_paused, key_in, lasting_state, lose_first_tuesday, notices, open_kept,
+  open_over, open_quick_tab, party, practice_first_tuesday, sail_again, slice_somebody, switch,
+  waiting,
 }
 import ./sample_weeks { evening_after }
 
 with test_tabs
 
 const moved_on = "Play has moved on in another tab or page."
+
+test "two tabs share one week, and each catches up before it slices" {
+  first = open_quick_tab()
+  first.click("Untimed")
+  key_in(first, 0, 5)
+  second = open_tab("/")
+  second.click("Back to the lake")
+  key_in(second, 1, 7)
+  wait(3s)
+  key_in(first, 2, 3)
+  expect waiting(first) == ["20"] and is_paused(first)
+  first.click("Back to the lake")
+  key_in(first, 2, 3)
+  second.reload()
+  expect second.texts(css(".carried b")) == ["62"] and is_paused(second)
+}
 
 test "a tab that was left running catches up with the week that was chosen in another" {
   first = open_quick_tab()
@@ -44,6 +61,25 @@ test "cancelling a link's question gives the week as another tab has left it" {
   wait(2s)
   second.reload()
   expect headline(second) == ["Tuesday", "62", "Week 2096"]
+}
+
+test "a link in a second tab leaves the first playing, and a yes from before a slice asks again" {
+  first = open_quick_tab()
+  key_in(first, 0, 5)
+  first.click("Untimed")
+  second = open_tab("/?week=7")
+  key_in(first, 1, 7)
+  kept = first.stored(:local, "week")
+  wait(3s)
+  expect first.stored(:local, "week") == kept
+  answer = each("Cancel", "Abandon it")
+  second.click(answer)
+  expect headline(second)
+    == if answer == "Cancel" { ["Tuesday", "42", "Week 2096"] } else { ["Tuesday", "42"] }
+  expect second.is_visible("Abandon this week for week 7?") == (answer == "Abandon it")
+  key_in(first, 2, 3)
+  first.reload()
+  expect headline(first) == ["Tuesday", "62", "Week 2096"]
 }
 
 test "a first slice in a link's tab asks about the week that another has begun since" {
@@ -110,6 +146,37 @@ test "a week that has ended or been abandoned elsewhere doesn't come back, and t
   if not first.is_visible(moved_on) { key_in(first, 2, 3) }
   expect first.is_visible(moved_on) and headline(first) == ["Tuesday", "0"]
   expect first.stored(:local, "week") is none
+}
+
+test "abandoning a week in one tab spares a different week that another has kept" {
+  first = open_quick_tab()
+  second = open_tab("/")
+  third = open_tab("/?week=7")
+  abandon_week(second)
+  wait(1s)
+  for people in [3, 5, 7, 11, 13, 17] {
+    if second.count(party(0)) == 1 { key_in(second, 0, people) }
+  }
+
+  second.press("p")
+  expect second.texts(css(".carried b")) != ["0"]
+  kept = lasting_state(second)
+  other = each(first, third)
+  abandon_week(other)
+  expect lasting_state(other) == kept
+  second.reload()
+  expect lasting_state(second) == kept
+}
+
+test "abandoning a week in one tab spares the practice that another has made of it" {
+  first = open_quick_tab()
+  first.click("Untimed")
+  key_in(first, 0, 5)
+  second = open_tab("/")
+  practice_first_tuesday(first)
+  abandon_week(second)
+  first.reload()
+  expect headline(first) == ["Tuesday", "0", "Practice"] and waiting(first) == ["24", "18", "20"]
 }
 
 test "a twin that's chosen in an old boatyard opens no day" {

@@ -1,4 +1,4 @@
-// Tests of what shows without scrolling in a window that's larger than a phone's.
+// Tests of what shows without scrolling in windows of all shapes.
 import test_tabs { BrowserTab, css, wait }
 import ./harbor { Harbor }
 import ./measures { check_in_view, figures, overlaps }
@@ -16,6 +16,7 @@ fn check_fit(tab: BrowserTab, today: Harbor, width: Int, height: Int) {
   check_in_view(tab, ".coach:nth-of-type(-n + 2)", coaches, width, height)
   if tab.is_visible("Practice") { check_in_view(tab, ".hint", 1, width, height) }
   expect overlaps(tab.bounding_boxes(css(figures))) == []
+  expect tab.bounding_box(css(".score")).height < 30.0
 }
 
 test "a small laptop shows the boats, the advice, four piers and the coaches" {
@@ -45,6 +46,26 @@ test "in a short window, the marks, a long line of advice and a notice all show,
   key_to(tab, split.pier, split.cut)
   check_fit(tab, kept.week.harbor, width, height)
   check_in_view(tab, ".toast, .coach .mark", 3, width, height)
+}
+
+// Wednesday has the longest name, and a full coach. Here the score's small print counts too.
+test "in windows from a narrow phone's up, what a player reads is whole and uncovered" {
+  set_time_limit(2m)
+  kept = morning_after([7])
+  tab = open_kept(kept)
+
+  // A party that a resize moves from under the pointer loses its cut, so the pointer rests aside.
+  tab.hover(css("h1"))
+  tab.press("1")
+  for (width, height) in [(320, 680), (360, 680), (390, 750), (768, 1024), (1280, 680)] {
+    check_fit(tab, kept.week.harbor, width, height)
+    coach = tab.bounding_boxes(css(".coach b"))
+    rest = tab.bounding_boxes(css(".day, .carried, .stars, .advice, .count, .size, .tag, .due"))
+    expect coach.size == 4 and rest.size == 15 and overlaps(coach + rest) == []
+    for box in coach + rest {
+      expect box.x >= 0.0 and box.x + box.width <= F64(width) and box.y + box.height <= F64(height)
+    }
+  }
 }
 
 // The least window, both sides of each step in the style sheets, and a large one.
