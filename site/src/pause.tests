@@ -1,7 +1,9 @@
 import test_tabs { BrowserTab, css, open_tab, role, wait }
 import ./harbor { Split }
 import ./measures { check_in_view, overlaps, phones }
-import ./player { force_catch_up, key_in, open_kept, open_quick_tab, waiting }
+import ./player {
+  force_catch_up, gap_after, headline, is_paused, key_in, open_kept, open_quick_tab, party, waiting,
+}
 import ./sample_weeks { morning_after }
 
 with test_tabs
@@ -15,6 +17,14 @@ test "no time passes while the game is paused" {
   tab.click("Back to the lake")
   wait(1s)
   expect tab.texts(css(".due")) == ["in 45 s"]
+}
+
+test "a finger that's held on a cut through pressing P still slices as it lifts" {
+  tab = open_quick_tab()
+  tab.finger_down(party(0), gap_after(5), 30.0)
+  tab.press("p")
+  tab.finger_up()
+  expect headline(tab) == ["Tuesday", "24", "Week 2096"] and is_paused(tab)
 }
 
 test "a week is only abandoned after asking" {

@@ -1,9 +1,9 @@
 // Tests of sailing a day again, and of the practice week that follows, with its hints.
 import test_tabs { BrowserTab, becomes_true, css, wait }
 import ./player {
-  abandon_week, advice_line, boats_in, headline, key_in, key_to, lose_first_tuesday, open_kept,
-  open_quick_tab, party, play_careless_wednesday, play_moves, practice_first_tuesday, sail_again,
-  serve_coach, stars, waiting,
+  abandon_week, advice_line, boats_in, headline, is_paused, key_in, key_to, lose_first_tuesday,
+  open_kept, open_quick_tab, party, play_careless_wednesday, play_moves, practice_first_tuesday,
+  sail_again, serve_coach, stars, waiting,
 }
 import ./primes { Seats }
 import ./sample_weeks { evening_after, morning_after }
@@ -139,6 +139,26 @@ test "a hint only aims, and after a wrong turn it names that instead" {
   expect advice_line(tab).starts_with("Slice a party")
   tab.press("h")
   expect cut_shown(tab) == ["5", "19"]
+}
+
+test "the advice on a wrong turn goes with a pause, and Escape only takes back a question" {
+  skipping = "Nobody can sail. Skipping ahead…"
+  tab = open_quick_tab()
+  key_in(tab, 0, 5)
+  practice_first_tuesday(tab)
+  for (pier, people) in [(0, 11), (2, 3)] { key_in(tab, pier, people) }
+  wait(2s)
+  expect advice_line(tab) == skipping
+  tab.press("h")
+  expect advice_line(tab) == "Since 24 = 11 + 13, somebody has to wait."
+  tab.press("p")
+  tab.click("Sail Tuesday again")
+  expect tab.has_text(css(".confirm"), "The week will stay practice")
+  tab.press("escape")
+  expect tab.count(css("dialog")) == 1 and is_paused(tab)
+  expect headline(tab) == ["Tuesday", "44", "Practice", "Week 2096"]
+  tab.click("Back to the lake")
+  expect advice_line(tab) == skipping
 }
 
 test "the Hint button takes the aim from another pier, and leaves Enter to slice it" {

@@ -1,7 +1,7 @@
 // Tests of the week that the browser keeps.
 import test_tabs { BrowserTab, becomes_true, css, open_tab, wait }
 import ./player {
-  abandon_week, headline, is_paused, key_in, lasting_state, lose_first_tuesday, number,
+  abandon_week, headline, is_paused, key_in, lasting_state, lose_first_tuesday, notices, number,
   open_quick_tab, party, patience, pier_sizes, play_first_tuesday, stars, wait_for_party, waiting,
 }
 import ./primes { Seats }
@@ -212,4 +212,22 @@ test "play goes on while storage is full, with one notice, and is all kept once 
   wait(1s)
   tab.reload()
   expect tab.texts(css(".carried b")) == ["42"] and waiting(tab) == ["20"]
+}
+
+test "the notice of full storage comes again once a save has worked in between" {
+  refusal = "This week couldn't be saved, so a reload would set it back."
+  tab = open_quick_tab()
+  tab.click("Untimed")
+  tab.set_storage_full(true)
+  key_in(tab, 0, 5)
+  expect notices(tab) == [refusal] and becomes_true(1m, () => notices(tab) == [])
+  tab.set_storage_full(false)
+  key_in(tab, 1, 7)
+  expect notices(tab) == []
+  tab.set_storage_full(true)
+  key_in(tab, 2, 3)
+  expect notices(tab) == [refusal]
+  tab.reload()
+  expect headline(tab) == ["Tuesday", "42", "Week 2096"] and waiting(tab) == ["20"]
+  expect is_paused(tab)
 }

@@ -1,9 +1,9 @@
 // Tests of the best score, and that a practiced week never sets it, even with full storage.
 import test_tabs { BrowserTab, becomes_true, css, open_blank_tab, open_tab, wait }
 import ./player {
-  abandon_week, has_dialog, headline, key_in, lose_first_tuesday, open_kept, open_quick_tab,
-  play_days_on_time, play_moves, play_sound_tuesday, practice_first_tuesday, sail_again,
-  slice_somebody, stars, waiting,
+  abandon_week, has_dialog, headline, key_in, lose_first_tuesday, notices, open_kept,
+  open_quick_tab, play_days_on_time, play_moves, play_sound_tuesday, practice_first_tuesday,
+  sail_again, slice_somebody, stars, waiting,
 }
 import ./sample_weeks { morning_after }
 
@@ -24,6 +24,23 @@ test "a worse week doesn't replace a best from another tab" {
   tab.store(:local, "best", "1500")
   lose_first_tuesday(tab)
   expect tab.is_visible("Your best is 1,500.") and tab.stored(:local, "best") == "1500"
+}
+
+test "a week that ended without practice can be sailed again for a best, even partly untimed" {
+  set_time_limit(2m)
+  tab = open_quick_tab(address: "/?week=1742")
+  lose_first_tuesday(tab)
+  expect tab.stored(:local, "best") == "24"
+  tab.visit("/?week=1742")
+  tab.set_frame_rate(4)
+  expect headline(tab) == ["Tuesday", "0"]
+  tab.click("Untimed")
+  key_in(tab, 2, 7)
+  wait(1m)
+  expect waiting(tab) == ["24", "20"]
+  tab.click("Untimed")
+  wait(2m)
+  expect tab.is_visible("That's your best yet.") and tab.stored(:local, "best") == "26"
 }
 
 type Ending = last_party_sails | last_party_gives_up | last_star_goes
@@ -129,6 +146,30 @@ test "practice from an earlier release counts for the first week, and for the on
     tab.visit("/?week={number}")
     expect tab.is_visible("Practice") == (number != 1742)
   }
+}
+
+test "all that a browser has stored still opens, and is stored again in the same form" {
+  others: List<(Text, Text)> = [
+    ("best", "500"),
+    ("untimed", "true"),
+    ("muted", "true"),
+    ("practiced-weeks", `{"weeks":[1742]}`),
+  ]
+
+  tab = open_blank_tab()
+  for (key, text) in others { tab.store(:local, key, text) }
+  tab.store(:local, "week-stamp", "4")
+  tab.store(:local, "week", `{"seed":7,"entries":[{"slice":[0,7]},{"lull":0}]}`)
+  tab.visit("/?week=1742")
+  expect tab.is_visible("Abandon this week for week 1742?")
+  expect headline(tab) == ["Tuesday", "18"] and waiting(tab) == ["36", "18"]
+  tab.click("Abandon it")
+  expect headline(tab) == ["Tuesday", "0", "Practice"] and notices(tab) == [practice_notice]
+  key_in(tab, 0, 11)
+  expect tab.stored(:local, "week")
+    == `{"seed":1742,"entries":[{"slice":[0,11]},{"lull":0}],"is_practice":true}`
+  expect tab.stored(:local, "week-stamp") == "5"
+  for (key, text) in others { expect tab.stored(:local, key) == text }
 }
 
 test "if practice can't be saved, a reload doesn't bring the week back for a score" {

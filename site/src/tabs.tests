@@ -1,11 +1,11 @@
 // Tests of a browser's one week, in several tabs.
 import json
-import test_tabs { BrowserTab, css, open_tab, role, wait }
+import test_tabs { BrowserTab, becomes_true, css, open_tab, role, wait }
 import ./journal { Journal, Logged }
 import ./player {
-  abandon_week, headline, is_paused, key_in, lasting_state, lose_first_tuesday, notices, open_kept,
-  open_over, open_quick_tab, party, practice_first_tuesday, sail_again, slice_somebody, switch,
-  waiting,
+  abandon_week, has_dialog, headline, is_paused, key_in, lasting_state, lose_first_tuesday, notices,
+  open_kept, open_over, open_quick_tab, party, patience, practice_first_tuesday, sail_again,
+  serve_coach, slice_somebody, switch, waiting,
 }
 import ./sample_weeks { evening_after }
 
@@ -205,6 +205,49 @@ test "a paused page catches up as it's returned to, and its question goes" {
   expect notices(first) == [moved_on] and first.count(css("dialog")) == 0
   lose_first_tuesday(first)
   expect first.count(css(".results")) == 1 and first.stored(:local, "best") is none
+}
+
+test "a paused page catches up to an evening, and the other to the next morning" {
+  set_time_limit(2m)
+  first = open_quick_tab()
+  key_in(first, 0, 5)
+  first.press("p")
+  second = open_over(first, "/")
+  second.click("Back to the lake")
+  for (pier, people) in [(1, 7), (2, 3)] { key_in(second, pier, people) }
+  serve_coach(second, ["24", "30", "16"], [7, 11, 3])
+  wait(2s)
+  switch(second, first)
+  expect notices(first) == [moved_on] and not is_paused(first)
+  expect first.texts(css(".summary")) == ["6 parties sailed, with 132 people. Nobody gave up."]
+  first.click("Twin the 7")
+  first.click("Open on Wednesday")
+  switch(first, second)
+  expect notices(second) == [moved_on] and not has_dialog(second)
+  expect waiting(second) == ["24", "24", "20", "14"]
+}
+
+test "a link to no week isn't told of again as the page catches up" {
+  first = open_quick_tab(address: "/?week=abc")
+  expect notices(first) == ["There's no such week."]
+    and becomes_true(1m, () => notices(first) == [])
+  second = open_over(first, "/")
+  key_in(second, 0, 5)
+  second.press("p")
+  switch(second, first)
+  expect headline(first) == ["Tuesday", "24", "Week 2096"] and is_paused(first)
+  expect notices(first) == [moved_on]
+}
+
+test "tabs share the Untimed switch" {
+  first = open_quick_tab()
+  second = open_over(first, "/")
+  second.click("Untimed")
+  switch(second, first)
+  expect first.is_checked("Untimed")
+  key_in(first, 0, 5)
+  wait(1m)
+  expect notices(first) == [] and patience(first, 1) == "Gives up in 45 s"
 }
 
 test "a question, a review and a choice of twin don't outlast the week that they were for" {

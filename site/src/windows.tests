@@ -1,5 +1,5 @@
 // Tests of what shows without scrolling in windows of all shapes.
-import test_tabs { BrowserTab, css, wait }
+import test_tabs { BrowserTab, css, open_tab, wait }
 import ./harbor { Harbor }
 import ./measures { check_in_view, figures, overlaps }
 import ./player { force_catch_up, key_to, open_kept }
@@ -87,4 +87,13 @@ test "every window from 667 × 375 up shows all that a player needs, on every da
       expect tab.count(css(".count")) == 2
     }
   }
+}
+
+test "the piers are two to a row under 650 pixels of height, or 680 in a window under 1000 wide" {
+  (width, height, rows) =
+    each((700, 679, 2), (999, 679, 2), (1000, 649, 2), (700, 680, 4), (1000, 650, 4))
+  tab = open_tab("/")
+  tab.resize(width, height)
+  tops = tab.bounding_boxes(css(".pier")).map(box => box.y)
+  expect tops.size == 4 and tops.all(top => tops.count(other => other == top) == 4 / rows)
 }
