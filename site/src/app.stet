@@ -21,11 +21,11 @@ with Copier = BrowserCopier {}
 claim before game.change_week(_) { game.random_week returned _ or dialog.confirm returned true }
 
 // No handler or task saves or erases the week without first looking for newer play.
-claim before saved.keep_week(_) {
+claim before saved.write_journal(_) {
   game.catch_up returned false or game.catch_up_on_moves returned false
 }
 
-claim before saved.forget_week() {
+claim before saved.erase_week() {
   game.catch_up returned false or game.catch_up_on_moves returned false
 }
 

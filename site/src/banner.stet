@@ -1,7 +1,7 @@
 // The title, the score and the controls, across the sky.
 import icons { Icon }
 import ./game
-import ./saved
+import ./settings
 import ./timetable { Day }
 import ./week { max_stars }
 
@@ -21,18 +21,18 @@ pub view Banner() {
         <input
           type="checkbox"
           role="switch"
-          checked={saved.is_untimed}
-          on.change={saved.set_untimed(checked)}
+          checked={settings.is_untimed}
+          on.change={settings.set_untimed(checked)}
         />
         "Untimed"
       </label>
       <button
         class="ghost icon"
-        aria-label={if saved.is_muted { "Unmute" } else { "Mute" }}
+        aria-label={if settings.is_muted { "Unmute" } else { "Mute" }}
         data-tip="Sound"
-        on.click={saved.toggle_muted()}
+        on.click={settings.toggle_muted()}
       >
-        <Icon name={if saved.is_muted { icons.volume_x } else { icons.volume_2 }}/>
+        <Icon name={if settings.is_muted { icons.volume_x } else { icons.volume_2 }}/>
       </button>
       <button
         class="ghost icon"

@@ -11,6 +11,8 @@ import ./pace { Step, longest_frame }
 import ./primes { Seats }
 import ./review { Review }
 import ./saved
+import ./scoring
+import ./settings
 import ./sound
 import ./timetable { Day }
 import ./warning { Warning }
@@ -34,6 +36,7 @@ var logged = opening_week()
 pub live current = @logged.week
 pub live number = @logged.journal.seed
 pub live is_practice = @logged.journal.is_practice
+live scorekeeper = scoring.scorekeeper(@number, @is_practice, @logged.score())
 pub var is_paused = opens_paused()
 
 // The other week that a link names, until the player has said whether to abandon this one for it.
@@ -48,7 +51,7 @@ var dead_end: DeadEnd? = none
 // The piers that have only just changed or been uncovered, oldest first.
 var unseen: List<Int> = []
 
-pub live clock_pace = pace.of(@current.harbor, saved.is_untimed)
+pub live clock_pace = pace.of(@current.harbor, settings.is_untimed)
 
 // The last boats of a day are seen off before the page moves on.
 pub live stage: Stage = if @current.stage() == :ruined or @clock_pace == :still {
@@ -123,7 +126,7 @@ pub fn slice(split: Split) -> Bool {
 
   // A party that's due takes the free pier, even if the clock is still.
   pass_time(0)
-  keep_week()
+  save()
   true
 }
 
@@ -160,7 +163,7 @@ pub fn resume() {
 pub fn open_next_day(twin: Seats) {
   if catch_up() { return }
   @logged.open_next_day(twin)
-  keep_week()
+  save()
   resume()
 }
 
@@ -170,10 +173,10 @@ pub fn sail_again(day: Day) {
   if catch_up_on_moves() { return }
 
   // If storage is full, a reload mustn't find this week from before it was practice.
-  if not @is_practice { saved.forget_week() }
+  if not @is_practice { saved.erase_week() }
   @logged.sail_again(day)
   @departures = []
-  keep_week()
+  save()
   resume()
 }
 
@@ -182,7 +185,7 @@ pub fn start_over() {
 }
 
 pub fn change_week(take next: Logged) {
-  if @logged.is_under_way() { saved.forget_week() }
+  if @logged.is_under_way() { saved.erase_week() }
   @logged = next
   @departures = []
   resume()
@@ -192,9 +195,9 @@ pub fn random_week() -> Logged { Logged(Random.below(week_count)) }
 
 // A week that's under way comes back whatever the link says, so opening one can't lose it.
 fn opening_week() -> Logged {
-  if kept_week() is some(kept) { return kept }
-  if @linked is some(named) { return link.open(named, saved.practiced_weeks) }
-  if saved.is_newcomer { Logged(first_week) } else { random_week() }
+  if saved.week_under_way() is some(kept) { return kept }
+  if @linked is some(named) { return link.open(named, scoring.practiced_weeks) }
+  if scoring.is_newcomer { Logged(first_week) } else { random_week() }
 }
 
 // A week that comes back in the middle of a day waits for the player.
@@ -208,7 +211,11 @@ fn opening_offer() -> WeekNumber? {
 // meant for the old week, so it has to be dropped if this returns true.
 fn catch_up() -> Bool {
   if not saved.has_moved_on() { return false }
-  saved.read_again()
+
+  // A page that's frozen, or waiting for Back, doesn't hear what the others store.
+  settings.read_again()
+  scoring.read_again()
+  saved.mark_seen()
   @link_text = router.query("week")
   @logged = opening_week()
   @departures = []
@@ -222,7 +229,11 @@ fn catch_up() -> Bool {
 // The same, before a week is given up. A clock that's running in another window saves each second,
 // and if that counted, no yes would ever come in time.
 fn catch_up_on_moves() -> Bool {
-  if kept_week() is some(kept) and kept.has_same_moves(@logged) { false } else { catch_up() }
+  if saved.week_under_way() is some(kept) and kept.has_same_moves(@logged) {
+    false
+  } else {
+    catch_up()
+  }
 }
 
 // This spares the player a look at old play. Results wait until they're left, and a link waits for
@@ -270,7 +281,7 @@ fn offer(other: WeekNumber) {
   question = "Abandon this week for week {other}?"
   if await dialog.confirm(question, accept: "Abandon it", is_destructive: true) {
     if catch_up_on_moves() { return }
-    change_week(link.open(other, saved.practiced_weeks))
+    change_week(link.open(other, scoring.practiced_weeks))
     tell_of_practice()
   } else {
     clear_address()
@@ -280,32 +291,9 @@ fn offer(other: WeekNumber) {
   @offered = none
 }
 
-fn kept_week() -> Logged? {
-  var kept = try journal.replay(try saved.kept_week())
-  link.mark_practice(edit kept, saved.practiced_weeks)
-  if kept.is_under_way() and WeekNumber.of(kept.journal.seed) is not none { kept } else { none }
-}
-
-// A week always ends here, so it's checked against the practiced ones before it can score.
-fn keep_week() {
-  saved.sync_practice()
-  link.mark_practice(edit @logged, saved.practiced_weeks)
-  if @logged.is_under_way() { saved.keep_week(@logged.journal) } else { saved.forget_week() }
-}
-
-// This doesn't wait for the results to show, since the player may not.
-task keep_score {
-  run while @logged.score() is not none
-
-  if @logged.score() is some(carried) { saved.record_score(carried) }
-}
-
-// This also notes a practice week that an earlier release kept, whose link can now be copied.
-task keep_practice {
-  run while @is_practice
-  restart on @number
-
-  saved.record_practice(@number)
+fn save() {
+  @logged.mark_if_practiced(scoring.latest_practiced_weeks())
+  saved.store_week(@logged)
 }
 
 task keep_time {
@@ -319,7 +307,7 @@ task keep_time {
     now = await next_frame()
     frame = (now - last_frame).clamp(0, longest_frame)
     if not catch_up() {
-      pass_time(Step(pace.step(@current.harbor, saved.is_untimed, frame)))
+      pass_time(Step(pace.step(@current.harbor, settings.is_untimed, frame)))
     }
 
     last_frame = now
@@ -341,5 +329,5 @@ fn pass_time(elapsed: Step) {
 
   // Saving every frame would be wasteful, so a reload may set the clock back by under a second.
   is_new_second = @current.harbor.now / 1000 != before.now / 1000
-  if is_new_second or @current.harbor.piers != before.piers or @clock_pace == :still { keep_week() }
+  if is_new_second or @current.harbor.piers != before.piers or @clock_pace == :still { save() }
 }

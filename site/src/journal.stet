@@ -177,10 +177,15 @@ pub fn Logged.sail_again(edit self, day: Day) {
   self = Logged { week: morning.week, journal: Journal { ..morning.journal, is_practice: true } }
 }
 
-pub fn Logged.become_practice(edit self) {
-  claim identical(@week, old @week) and @journal == Journal { ..old @journal, is_practice: true }
+// A week that may have had hints can't come round again for a score, even if it's under way.
+pub fn Logged.mark_if_practiced(edit self, practiced: [Int]) {
+  spec before = old @journal
+  claim @journal.is_practice == (before.is_practice or practiced.has(before.seed))
+  claim @journal.seed == before.seed and @journal.entries == before.entries
+  claim identical(@week, old @week)
+  claim if practiced.has(before.seed) { @score() is none }
 
-  @journal.is_practice = true
+  if practiced.has(@journal.seed) { @journal.is_practice = true }
 }
 
 // These three do to the week just what its own methods would, and practice stays practice.

@@ -1,7 +1,7 @@
 // The keys that work anywhere on the page.
 import widgets/shortcuts { Command }
 import ./game
-import ./saved
+import ./settings
 
 pub type Action = pick_pier(Int) | hint | pause | mute
 
@@ -26,11 +26,11 @@ pub fn press(event: KeyEvent) {
     }
     :hint => game.give_hint()
     :pause => game.pause()
-    :mute => saved.toggle_muted()
+    :mute => settings.toggle_muted()
   }
 }
 
 // A key that's pressed in a dialog never reaches the page, and only muting makes sense there.
 pub fn press_in_dialog(event: KeyEvent) {
-  if @listener.press(event, commands) == :mute { saved.toggle_muted() }
+  if @listener.press(event, commands) == :mute { settings.toggle_muted() }
 }

@@ -31,16 +31,6 @@ pub fn open(number: WeekNumber, practiced: [Int]) -> Logged {
   claim result.journal.is_practice == practiced.has(number)
 
   var opened = Logged(number)
-  mark_practice(edit opened, practiced)
+  opened.mark_if_practiced(practiced)
   opened
-}
-
-// A week that may have had hints can't come round again for a score, even if it's under way.
-pub fn mark_practice(edit logged: Logged, practiced: [Int]) {
-  spec before = old logged.journal
-  claim logged.journal.is_practice == (before.is_practice or practiced.has(before.seed))
-  claim logged.journal.seed == before.seed and logged.journal.entries == before.entries
-  claim if practiced.has(before.seed) { logged.score() is none }
-
-  if practiced.has(logged.journal.seed) { logged.become_practice() }
 }

@@ -5,7 +5,7 @@ import ./game
 import ./logbook { Logbook }
 import ./plot { Plot }
 import ./practice { PracticeBadge }
-import ./saved
+import ./scoring
 import ./share { Share }
 import ./timetable { Day }
 
@@ -36,15 +36,15 @@ pub view Results() {
         <p class="best">
           if game.is_practice {
             <PracticeBadge/>
-            if saved.best == 0 {
+            if scoring.best == 0 {
               " This week doesn't count for a score."
             } else {
-              " Your best is {saved.best.with_commas()}."
+              " Your best is {scoring.best.with_commas()}."
             }
-          } else if @played.carried() >= saved.best {
+          } else if @played.carried() >= scoring.best {
             "That's your best yet."
           } else {
-            "Your best is {saved.best.with_commas()}."
+            "Your best is {scoring.best.with_commas()}."
           }
         </p>
       </div>

@@ -1,75 +1,11 @@
-// What the browser remembers between visits.
-import json { Json }
-import storage
+// The week that the browser keeps. It isn't in a slot, since a page chooses when to take up what
+// another has saved.
+import json
 import widgets/toasts
-import ./journal { Journal }
-import ./link { first_week }
+import ./journal { Journal, Logged }
+import ./link { WeekNumber }
+import ./scoring
 
-data Practiced { weeks: List<Int> = [] }
-Practiced is Json
-
-live best_slot = storage.slot("best", 0)
-live untimed_slot = storage.slot("untimed", false)
-live muted_slot = storage.slot("muted", false)
-live practiced_weeks_slot = storage.slot("practiced-weeks", Practiced {}, shows_notice: false)
-
-// Earlier releases only kept whether there had been any practice, which may have been the first
-// week.
-live practiced_slot = storage.slot("practiced", false, shows_notice: false)
-
-// The most people carried in a week that was played to its end, and wasn't practice.
-pub live best = @best_slot.value
-pub live is_untimed = @untimed_slot.value
-pub live is_muted = @muted_slot.value
-
-// The weeks whose practice storage has had no room for yet.
-var unsaved_practice: List<Int> = []
-
-pub live practiced_weeks: List<Int> = if @practiced_slot.value {
-  @practiced_weeks_slot.value.weeks + @unsaved_practice + [first_week]
-} else {
-  @practiced_weeks_slot.value.weeks + @unsaved_practice
-}
-
-// The first week is always the same, so it can't come round for a score once it may have had hints.
-pub live is_newcomer = @best == 0 and @practiced_weeks.is_empty()
-
-pub fn record_practice(number: Int) {
-  if not @unsaved_practice.has(number) { @unsaved_practice.push(number) }
-  sync_practice()
-}
-
-// Reads the practice that other pages have stored, and stores any of this one's that's left.
-pub fn sync_practice() {
-  @practiced_weeks_slot.read_again()
-  numbers = @unsaved_practice
-  if numbers.is_empty() { return }
-  @practiced_weeks_slot.change(it => it.weeks += numbers.filter(number => not it.weeks.has(number)))
-  if not @practiced_weeks_slot.has_failed { @unsaved_practice = [] }
-}
-
-// Nothing says when there's room again, and the player may leave without another slice.
-task retry_practice {
-  run while not @unsaved_practice.is_empty()
-
-  loop {
-    await sleep(1s)
-    sync_practice()
-  }
-}
-
-task retry_practice_on_leaving {
-  loop {
-    await Window.wait_for(["visibilitychange", "pagehide"])
-    sync_practice()
-  }
-}
-
-pub fn record_score(carried: Int) { @best_slot.change(it => it = max(it, carried)) }
-pub fn set_untimed(is_on: Bool) { @untimed_slot.set(is_on) }
-pub fn toggle_muted() { @muted_slot.set(not @is_muted) }
-
-// The week isn't in a slot, since a page chooses when to take up what another has saved.
 const week_key = "week"
 
 // This changes as each week is first kept, so one that came and went still leaves a trace.
@@ -77,7 +13,7 @@ const stamp_key = "week-stamp"
 
 data Traces { week: Text?, stamp: Text? }
 
-// How storage stood when this page last read or wrote the week.
+// How storage stood when this page last caught up with the week, or wrote it.
 var seen = traces()
 var is_week_refused = false
 
@@ -88,19 +24,22 @@ fn traces() -> Traces {
 // Whether another page has saved, ended or abandoned a week since then.
 pub fn has_moved_on() -> Bool { traces() != @seen }
 
-// A page that's frozen, or waiting for Back, doesn't hear what the others store.
-pub fn read_again() {
-  @seen = traces()
-  @best_slot.read_again()
-  @untimed_slot.read_again()
-  @muted_slot.read_again()
-  sync_practice()
+pub fn mark_seen() { @seen = traces() }
+
+// This is none if the week can't be read, breaks the rules or has ended.
+pub fn week_under_way() -> Logged? {
+  var kept = try journal.replay(try json.try_decode<Journal>(try Storage.get(:local, week_key)))
+  kept.mark_if_practiced(scoring.practiced_weeks)
+  if kept.is_under_way() and WeekNumber.of(kept.journal.seed) is not none { kept } else { none }
 }
 
-pub fn kept_week() -> Journal? { json.try_decode<Journal>(try Storage.get(:local, week_key)) }
+// Only a week that's under way is kept, so this erases one that has ended.
+pub fn store_week(logged: Logged) {
+  if logged.is_under_way() { write_journal(logged.journal) } else { erase_week() }
+}
 
 // A week is saved every second, so the player only hears of the first failure in a row.
-pub fn keep_week(kept: Journal) {
+fn write_journal(kept: Journal) {
   is_stored = Storage.set(:local, week_key, json.encode(kept))
   if is_stored and @seen.week is none {
     _ = Storage.set(:local, stamp_key, "{(@seen.stamp?.to_int() else 0) +% 1}")
@@ -111,10 +50,10 @@ pub fn keep_week(kept: Journal) {
   }
 
   @is_week_refused = not is_stored
-  @seen = traces()
+  mark_seen()
 }
 
-pub fn forget_week() {
+pub fn erase_week() {
   _ = Storage.set(:local, week_key, none)
-  @seen = traces()
+  mark_seen()
 }

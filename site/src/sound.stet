@@ -1,6 +1,6 @@
 // Each boat has a bell, tuned to the harmonic of its seats, so every split has its own chord.
 import browser
-import ./saved
+import ./settings
 import ./week { Trip }
 
 const fundamental = 220.0
@@ -30,7 +30,7 @@ expect bell(3) == 660.0
 expect bell(41) == 563.75
 
 fn ring(frequency: F64, delay: F64 = 0.0) {
-  if saved.is_muted { return }
+  if settings.is_muted { return }
   if @audio is none and window.supports("AudioContext") { @audio = AudioContext() }
   context = @audio else return
   start = context.current_time + delay
