@@ -1,9 +1,11 @@
 // A party standing in line, which the pointer or the keys can slice.
+import ./aiming
 import ./cut { Side }
 import ./game
 import ./harbor { Party, Split }
 import ./saved
 import ./tourists { Line }
+import ./turnover
 
 // A line is squeezed if its pier is too short for this.
 const pixels_per_person = 26
@@ -13,7 +15,7 @@ const overshoot = 24.0
 
 pub view Crowd(party: Party, pier: Int) {
   var pressed_by: Int? = none
-  live cut_at: Int? = if game.proposal?.pier == pier { game.proposal?.cut } else { none }
+  live cut_at: Int? = if aiming.proposal?.pier == pier { aiming.proposal?.cut } else { none }
 
   fn split_under(event: PointerEvent) -> Split? {
     if not (-overshoot <= event.x <= event.width + overshoot) { return none }
@@ -22,11 +24,11 @@ pub view Crowd(party: Party, pier: Int) {
 
   fn follow(event: PointerEvent) {
     if @pressed_by is some(pointer) and pointer != event.id { return }
-    if split_under(event) is some(split) { game.aim_at(split) } else { game.stop_aiming(pier) }
+    if split_under(event) is some(split) { aiming.aim_at(split) } else { aiming.stop_on(pier) }
   }
 
   fn press(event: PointerEvent) {
-    if event.button != 0 or @pressed_by is not none or game.is_unseen(pier) { return }
+    if event.button != 0 or @pressed_by is not none or turnover.is_unseen(pier) { return }
     @pressed_by = event.id
 
     // A mouse has already aimed, and its click is for the cut and the warning that are showing.
@@ -42,7 +44,7 @@ pub view Crowd(party: Party, pier: Int) {
 
   // The focus that a closing dialog hands back brings no cut, so a second Enter has none to slice.
   fn take_focus() {
-    if not game.is_unseen(pier) { game.nudge(pier, 0) }
+    if not turnover.is_unseen(pier) { aiming.nudge(pier, 0) }
   }
 
   // A tap ends with a click, which would land on the dialog that catching up has just opened.
@@ -52,8 +54,8 @@ pub view Crowd(party: Party, pier: Int) {
 
   fn press_key(event: KeyEvent) {
     match event.key {
-      "ArrowLeft" => game.nudge(pier, -2)
-      "ArrowRight" => game.nudge(pier, 2)
+      "ArrowLeft" => aiming.nudge(pier, -2)
+      "ArrowRight" => aiming.nudge(pier, 2)
       "Enter" | " " => if not event.repeat { slice() }
       "Escape" => call_off()
       else => return
@@ -64,7 +66,7 @@ pub view Crowd(party: Party, pier: Int) {
 
   fn call_off() {
     @pressed_by = none
-    game.stop_aiming(pier)
+    aiming.stop_on(pier)
   }
 
   fn slice() {

@@ -1,13 +1,13 @@
-// The page's state: the week that's being played, and the cut that's being considered.
+// The page's state: the week that's being played.
 import router
 import widgets/dialog
 import widgets/toasts
-import ./cut
-import ./harbor { Party, Split, pier_count }
-import ./hint { DeadEnd }
+import ./aiming
+import ./harbor { Split }
+import ./hint { Hint }
 import ./journal { Logged }
 import ./link { WeekNumber, first_week, week_count }
-import ./pace { Step, longest_frame }
+import ./pace { Step }
 import ./primes { Seats }
 import ./review { Review }
 import ./saved
@@ -15,14 +15,8 @@ import ./scoring
 import ./settings
 import ./sound
 import ./timetable { Day }
-import ./warning { Warning }
-import ./way { Choice }
+import ./turnover { Departure }
 import ./week { Stage }
-
-const every_pier: List<Int> = List.filled_by(pier_count, pier => pier)
-
-data Aim { party_id: Int, split: Split }
-pub data Departure { party: Party, split: Split }
 
 // What followed `week=` as the page opened or caught up, which outlasts its place in the address.
 var link_text = router.query("week")
@@ -44,12 +38,6 @@ pub var offered = opening_offer()
 
 // How many times the page has caught up. What depends on how it opened starts afresh each time.
 pub var catch_ups = 0
-pub var departures: List<Departure> = []
-var aim: Aim? = none
-var dead_end: DeadEnd? = none
-
-// The piers that have only just changed or been uncovered, oldest first.
-var unseen: List<Int> = []
 
 pub live clock_pace = pace.of(@current.harbor, settings.is_untimed)
 
@@ -62,67 +50,14 @@ pub live stage: Stage = if @current.stage() == :ruined or @clock_pace == :still 
 
 pub live is_over = @stage is :finished | :ruined
 
-// An aim lapses when its party goes, so it can't fall on the next party to use that pier.
-pub live proposal: Split? = match @aim {
-  some(aimed) if @current.harbor.party_on(aimed.split.pier)?.id == aimed.party_id => aimed.split
-  else => none
-}
-
-// What the last hint said, until there's another aim or its party goes.
-pub live wrong_turn: Choice? = match @dead_end {
-  some(told) if @current.harbor.waiting().has(told.party) => told.wrong_turn
-  else => none
-}
-
-pub live warned: Warning = match @proposal {
-  some(split) => warning.of(@current.harbor, split)
-  none => Warning {}
-}
-
-pub fn aim_at(split: Split) {
-  party = @current.harbor.party_on(split.pier) else return
-  @aim = Aim { party_id: party.id, split }
-  @dead_end = none
-}
-
-pub fn give_hint() {
-  if @is_paused { return }
-  given = hint.of(@logged) else return
-  match given {
-    :aim(split) => {
-      aim_at(split)
-      Window.focus("party-{split.pier}")
-    }
-    :dead_end(told) => {
-      @aim = none
-      @dead_end = told
-    }
-  }
-}
-
-// The keys begin at the middle, and then step between the odd cuts.
-pub fn nudge(pier: Int, step: Int) {
-  party = @current.harbor.party_on(pier) else return
-  people = match @proposal {
-    some(split) if split.pier == pier => split.cut + step
-    else => cut.nearest(party.size, 0.5)
-  }
-
-  aim_at(Split { pier, cut: people.clamp(1, party.size - 1) })
-}
-
-pub fn stop_aiming(pier: Int) {
-  if @aim?.split.pier == pier { @aim = none }
-}
-
 // Returns false if the split can't sail.
 pub fn slice(split: Split) -> Bool {
   if catch_up() { return false }
   party = @current.harbor.party_on(split.pier) else return false
   trip = @logged.launch(split) else return false
   sound.cast_off(trip)
-  see_off(Departure { party, split })
-  give_time_to_see([split.pier])
+  turnover.see_off(Departure { party, split })
+  turnover.give_time_to_see([split.pier])
 
   // A party that's due takes the free pier, even if the clock is still.
   pass_time(0)
@@ -130,34 +65,13 @@ pub fn slice(split: Split) -> Bool {
   true
 }
 
-action see_off(departure: Departure) {
-  overlap if running
-
-  @departures.push(departure)
-  await sleep(500ms)
-  @departures.retain(other => other != departure)
-}
-
-// A press on such a pier was meant for whatever was there before: a party that has gone, or a
-// dialog's button that's being double clicked.
-pub fn is_unseen(pier: Int) -> Bool { @unseen.has(pier) }
-
-action give_time_to_see(piers: List<Int>) {
-  overlap if running
-
-  @unseen += piers
-  await sleep(500ms)
-  @unseen.remove_range(0, piers.size)
-}
-
 pub fn pause() { @is_paused = true }
 
 // Every way back to the lake from a dialog or the results ends here.
 pub fn resume() {
   @is_paused = false
-  @aim = none
-  @dead_end = none
-  give_time_to_see(every_pier)
+  aiming.clear()
+  turnover.give_time_to_see_all()
 }
 
 pub fn open_next_day(twin: Seats) {
@@ -167,6 +81,7 @@ pub fn open_next_day(twin: Seats) {
   resume()
 }
 
+pub fn next_hint() -> Hint? { hint.of(@logged) }
 pub fn review_of(day: Day) -> Review { review.of(@logged, day) }
 
 pub fn sail_again(day: Day) {
@@ -175,7 +90,7 @@ pub fn sail_again(day: Day) {
   // If storage is full, a reload mustn't find this week from before it was practice.
   if not @is_practice { saved.erase_week() }
   @logged.sail_again(day)
-  @departures = []
+  turnover.clear_departures()
   save()
   resume()
 }
@@ -187,7 +102,7 @@ pub fn start_over() {
 pub fn change_week(take next: Logged) {
   if @logged.is_under_way() { saved.erase_week() }
   @logged = next
-  @departures = []
+  turnover.clear_departures()
   resume()
 }
 
@@ -209,7 +124,7 @@ fn opening_offer() -> WeekNumber? {
 
 // Shows what a reload would, if play has moved on elsewhere. Whatever was about to be done was
 // meant for the old week, so it has to be dropped if this returns true.
-fn catch_up() -> Bool {
+pub fn catch_up() -> Bool {
   if not saved.has_moved_on() { return false }
 
   // A page that's frozen, or waiting for Back, doesn't hear what the others store.
@@ -218,7 +133,7 @@ fn catch_up() -> Bool {
   saved.mark_seen()
   @link_text = router.query("week")
   @logged = opening_week()
-  @departures = []
+  turnover.clear_departures()
   resume()
   @is_paused = opens_paused()
   @offered = opening_offer()
@@ -285,7 +200,7 @@ fn offer(other: WeekNumber) {
     tell_of_practice()
   } else {
     clear_address()
-    if not catch_up() { give_time_to_see(every_pier) }
+    if not catch_up() { turnover.give_time_to_see_all() }
   }
 
   @offered = none
@@ -296,33 +211,11 @@ fn save() {
   saved.store_week(@logged)
 }
 
-task keep_time {
-  run while not @is_paused
-    and @offered is none
-    and @current.stage() != :ruined
-    and @clock_pace != :still
-
-  var last_frame = await next_frame()
-  loop {
-    now = await next_frame()
-    frame = (now - last_frame).clamp(0, longest_frame)
-    if not catch_up() {
-      pass_time(Step(pace.step(@current.harbor, settings.is_untimed, frame)))
-    }
-
-    last_frame = now
-  }
-}
-
-pub fn next_frame() -> Int {
-  (await Window.next_frame()).round().to_int() else panic("a frame's time is a number")
-}
-
-fn pass_time(elapsed: Step) {
+pub fn pass_time(elapsed: Step) {
   before = @current.harbor
   for party in @logged.advance(elapsed) {
     pier = before.piers.find_where(place => place?.party == party) else panic("it was on a pier")
-    give_time_to_see([pier])
+    turnover.give_time_to_see([pier])
     sound.give_up()
     toasts.show("The party of {party.size} gave up. You lose a star.", kind: :warning)
   }

@@ -1,5 +1,6 @@
 // The keys that work anywhere on the page.
 import widgets/shortcuts { Command }
+import ./aiming
 import ./game
 import ./settings
 
@@ -22,9 +23,9 @@ pub fn press(event: KeyEvent) {
   match chosen {
     :pick_pier(pier) => if game.current.harbor.party_on(pier) is not none {
       Window.focus("party-{pier}")
-      game.nudge(pier, 0)
+      aiming.nudge(pier, 0)
     }
-    :hint => game.give_hint()
+    :hint => aiming.give_hint()
     :pause => game.pause()
     :mute => settings.toggle_muted()
   }

@@ -1,4 +1,6 @@
 // The fleet, at its berths and out on the water.
+import ./aiming
+import ./clock
 import ./fleet { Boat, Pair }
 import ./game
 import ./pace { casting_off }
@@ -6,7 +8,7 @@ import ./route
 import ./scenery { Island, Shore }
 
 pub view Lake() {
-  live chosen: Pair? = if game.proposal is some(split) {
+  live chosen: Pair? = if aiming.proposal is some(split) {
     game.current.harbor.boats_for(split)
   } else {
     none
@@ -42,8 +44,8 @@ view Berth(berth: Int, boat: Boat, is_left: Bool, is_right: Bool) {
 
     @since_launch = 0
     if @is_in { return }
-    start = await game.next_frame()
-    while @since_launch < casting_off { @since_launch = await game.next_frame() - start }
+    start = await clock.next_frame()
+    while @since_launch < casting_off { @since_launch = await clock.next_frame() - start }
   }
 
   if not @is_in {

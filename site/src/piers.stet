@@ -1,23 +1,25 @@
 // The piers, and the line of advice above them.
 import icons { Icon }
 import ./advice
+import ./aiming
 import ./crowd { Boarding, Crowd }
 import ./fleet
 import ./game
 import ./harbor { Party, Waiting }
+import ./turnover
 import ./warning { Mark }
 
 pub view Piers() {
   <section class="piers" aria-label="Piers">
     <p class="advice" role="status">
-      {advice.line(game.current.harbor, game.proposal, game.wrong_turn, game.clock_pace)}
+      {advice.line(game.current.harbor, aiming.proposal, aiming.wrong_turn, game.clock_pace)}
     </p>
     for pier, place in game.current.harbor.piers key pier {
       <div class="pier">
         if place is some(waiting) {
           <Queue key={waiting.party.id} waiting={waiting} pier={pier}/>
         }
-        for gone in game.departures key gone.party.id {
+        for gone in turnover.departures key gone.party.id {
           if gone.split.pier != pier { continue }
           <div class="departure"><Boarding party={gone.party} people={gone.split.cut}/></div>
         }
@@ -27,7 +29,7 @@ pub view Piers() {
 }
 
 view Queue(waiting: Waiting, pier: Int) {
-  live mark = game.warned.mark_on(waiting.party)
+  live mark = aiming.warned.mark_on(waiting.party)
 
   <div class="queue" class.warned={@mark is not none} class.mild={@mark == :stuck}>
     <Sign waiting={waiting}/>

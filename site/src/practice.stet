@@ -1,6 +1,7 @@
 // The way into a practice week, and what it adds to the lake.
 import icons { Icon }
 import widgets/dialog
+import ./aiming
 import ./game
 import ./timetable { Day }
 
@@ -38,7 +39,7 @@ pub view PracticeBadge() {
 pub view PracticeBar() {
   <div class="practice-bar">
     <PracticeBadge/>
-    <button class="hint" aria-keyshortcuts="H" on.click={game.give_hint()}>
+    <button class="hint" aria-keyshortcuts="H" on.click={aiming.give_hint()}>
       <Icon name={icons.lightbulb}/>
       "Hint"
     </button>

@@ -1,4 +1,5 @@
 // The road along the shore, where the next coaches show who's coming.
+import ./aiming
 import ./game
 import ./harbor { Party }
 import ./piers { MarkIcon }
@@ -33,7 +34,7 @@ view Coach(due_at: Int, parties: [Party]) {
 }
 
 view Seat(party: Party) {
-  live mark = game.warned.mark_on(party)
+  live mark = aiming.warned.mark_on(party)
 
   <b class.warned={@mark is not none} class.mild={@mark == :stuck}>
     "{party.size}"
