@@ -56,7 +56,7 @@ pub fn clear() {
 
 pub fn give_hint() {
   if game.is_paused { return }
-  given = game.next_hint() else return
+  given = hint.of(game.visit.logged) else return
   match given {
     :aim(split) => {
       aim_at(split)

@@ -5,8 +5,11 @@ import widgets/tooltips
 import ./banner { Banner }
 import ./boatyard { Boatyard }
 import ./game
+import ./greeting
 import ./keys
 import ./lake { Lake }
+import ./opening
+import ./other_tabs
 import ./pause { Pause }
 import ./piers { Piers }
 import ./practice { PracticeBar }
@@ -18,15 +21,17 @@ import ./share { BrowserCopier, Copier }
 with Copier = BrowserCopier {}
 
 // Only the buttons that draw a week at random can abandon this one without a yes.
-claim before game.change_week(_) { game.random_week returned _ or dialog.confirm returned true }
+claim before game.change_week(_) {
+  opening.random_week returned _ or dialog.confirm returned true
+}
 
 // No handler or task saves or erases the week without first looking for newer play.
 claim before saved.write_journal(_) {
-  game.catch_up returned false or game.catch_up_on_moves returned false
+  other_tabs.catch_up returned false or other_tabs.catch_up_ignoring_clock returned false
 }
 
 claim before saved.erase_week() {
-  game.catch_up returned false or game.catch_up_on_moves returned false
+  other_tabs.catch_up returned false or other_tabs.catch_up_ignoring_clock returned false
 }
 
 view Page() {
@@ -41,15 +46,15 @@ view Page() {
     } else {
       if game.is_practice { <PracticeBar/> }
       <Lake/>
-      <Piers key={game.catch_ups}/>
+      <Piers key={other_tabs.catch_ups}/>
       <Road/>
     }
     // These wait for a link's question, since one Escape closes all that open with the page.
-    if game.offered is none {
+    if not greeting.is_asking {
       if game.stage == :evening and game.current.day.next() is some(tomorrow) {
-        <Boatyard key={game.catch_ups} tomorrow={tomorrow}/>
+        <Boatyard key={other_tabs.catch_ups} tomorrow={tomorrow}/>
       }
-      if game.is_paused { <Pause key={game.catch_ups}/> }
+      if game.is_paused { <Pause key={other_tabs.catch_ups}/> }
     }
     <dialog.ConfirmDialog/>
     <toasts.ToastList/>

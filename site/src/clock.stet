@@ -1,11 +1,13 @@
 // The clock, which moves the week on at each of the browser's frames.
 import ./game
+import ./greeting
+import ./other_tabs
 import ./pace { Step, longest_frame }
 import ./settings
 
 task keep_time {
   run while not game.is_paused
-    and game.offered is none
+    and not greeting.is_asking
     and game.current.stage() != :ruined
     and game.clock_pace != :still
 
@@ -13,7 +15,7 @@ task keep_time {
   loop {
     now = await next_frame()
     frame = (now - last_frame).clamp(0, longest_frame)
-    if not game.catch_up() {
+    if not other_tabs.catch_up() {
       game.pass_time(Step(pace.step(game.current.harbor, settings.is_untimed, frame)))
     }
 

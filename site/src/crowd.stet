@@ -3,7 +3,7 @@ import ./aiming
 import ./cut { Side }
 import ./game
 import ./harbor { Party, Split }
-import ./saved
+import ./other_tabs
 import ./tourists { Line }
 import ./turnover
 
@@ -45,11 +45,6 @@ pub view Crowd(party: Party, pier: Int) {
   // The focus that a closing dialog hands back brings no cut, so a second Enter has none to slice.
   fn take_focus() {
     if not turnover.is_unseen(pier) { aiming.nudge(pier, 0) }
-  }
-
-  // A tap ends with a click, which would land on the dialog that catching up has just opened.
-  fn hold_back_click(event: BasicEvent) {
-    if saved.has_moved_on() { event.prevent_default() }
   }
 
   fn press_key(event: KeyEvent) {
@@ -95,7 +90,7 @@ pub view Crowd(party: Party, pier: Int) {
     on.focus={take_focus()}
     on.blur={call_off()}
     on.keydown={press_key(event)}
-    on.touchstart={hold_back_click(event)}
+    on.touchstart={other_tabs.hold_back_click(event)}
     on.pointerdown={press(event)}
     on.pointermove={follow(event)}
     on.pointerup={release(event)}
