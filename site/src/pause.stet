@@ -4,20 +4,13 @@ import widgets/shortcuts
 import ./game
 import ./keys
 import ./practice { SailAgain }
+import ./question { AskingButton, Question }
 import ./share { Share }
 import ./timetable { trip_time }
 
+const abandon = Question { title: "Abandon this week?", accept: "Abandon it", is_destructive: true }
+
 pub view Pause() {
-  var is_asking = false
-
-  // A task ends with its view, so the question goes if the page catches up.
-  task await_answer {
-    run while @is_asking
-
-    await abandon_week()
-    @is_asking = false
-  }
-
   <dialog.Dialog
     class="pause"
     aria-label="Paused"
@@ -57,16 +50,12 @@ pub view Pause() {
     <div class="foot">
       <Share/>
       <footer>
-        <button class="ghost" on.click={@is_asking = true}>"Start a new week"</button>
+        <AskingButton class="ghost" question={abandon} on.accept={game.start_over()}>
+          "Start a new week"
+        </AskingButton>
         if game.current.harbor.has_launched() { <SailAgain day={game.current.day}/> }
         <button class="primary" autofocus on.click={game.resume()}>"Back to the lake"</button>
       </footer>
     </div>
   </dialog.Dialog>
-}
-
-fn abandon_week() {
-  if await dialog.confirm("Abandon this week?", accept: "Abandon it", is_destructive: true) {
-    game.start_over()
-  }
 }
