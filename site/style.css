@@ -10,7 +10,7 @@
   --water: #1c7385;
   --deep-water: #10495b;
   --alarm: #c9321f;
-  --mild: #c8bfe7;
+  --lilac: #c8bfe7;
 
   /* The two sides of a cut, and the boats that they board. */
   --left: #ffc93c;

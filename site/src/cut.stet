@@ -22,7 +22,7 @@ pub fn nearest(size: PartySize, along: F64) -> Int {
 // together than a finger can manage, so those that can sail are favored.
 pub fn under_pointer(harbor: Harbor, size: PartySize, x: F64, width: F64) -> Int {
   pitch = width / F64(size)
-  fleet.ways(harbor.boats, harbor.now, size)
+  fleet.splits_for(harbor.boats, harbor.now, size)
       .flat_map(seats => [Int(seats), size - seats])
       .filter(cut => (F64(cut) * pitch - x).abs() <= reach)
       .min_by(cut => (F64(cut) * pitch - x).abs())

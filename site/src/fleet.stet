@@ -58,8 +58,8 @@ pub fn has_pair(boats: [Boat], now: Int, size: PartySize) -> Bool {
   boats.any(boat => find_pair(boats, now, size, boat.seats) is not none)
 }
 
-// The ways that a party could leave now, each named by its smaller boat.
-pub fn ways(boats: [Boat], now: Int, size: PartySize) -> List<Seats> {
+// The splits by which a party could leave now, each named by its smaller boat.
+pub fn splits_for(boats: [Boat], now: Int, size: PartySize) -> List<Seats> {
   claim every seats: Seats {
     result.has(seats)
       == (2 * seats <= size and any a in 0..boats.size {

@@ -26,9 +26,9 @@ test "a boat can be used from the moment that it's back" {
 
 expect not has_pair([], 0, 8)
 
-test "a way to split is counted once, whichever twin or side it uses" {
-  expect ways(sample, 0, 10) == [3]
-  expect ways(sample, 0, 14) == [7]
-  expect ways(sample, 1000, 14) == [3, 7]
-  expect ways(sample, 0, 18) == []
+test "a split is counted once, whichever twin or side it uses" {
+  expect splits_for(sample, 0, 10) == [3]
+  expect splits_for(sample, 0, 14) == [7]
+  expect splits_for(sample, 1000, 14) == [3, 7]
+  expect splits_for(sample, 0, 18) == []
 }

@@ -126,10 +126,12 @@ pub fn Logged.is_under_way(self) -> Bool {
 
 // Whether both are under way, and differ only in how far the clock has run.
 pub fn Logged.has_same_moves(self, other: Logged) -> Bool {
-  @is_under_way() and other.is_under_way() and untimed(@journal) == untimed(other.journal)
+  @is_under_way()
+    and other.is_under_way()
+    and without_clock(@journal) == without_clock(other.journal)
 }
 
-fn untimed(journal: Journal) -> Journal {
+fn without_clock(journal: Journal) -> Journal {
   Journal { ..journal, entries: journal.entries.filter(entry => entry is not :tick(_) | :lull(_)) }
 }
 

@@ -95,12 +95,12 @@
   pointer-events: none;
 }
 
-.tag.stuck { background: var(--ink); color: var(--paper); }
+.tag.no-pair { background: var(--ink); color: var(--paper); }
 .warned .tag, .warned .sign { background: var(--alarm); color: white; }
 .warned { border-radius: 10px; background: linear-gradient(transparent 10%, #ff5a3c80); }
-.mild .patience { stroke: var(--ink); }
-.mild .tag, .mild .sign { background: var(--mild); color: var(--ink); }
-.mild { background: linear-gradient(transparent 10%, color-mix(in srgb, var(--mild) 35%, transparent)); }
+.stuck .patience { stroke: var(--ink); }
+.stuck .tag, .stuck .sign { background: var(--lilac); color: var(--ink); }
+.stuck { background: linear-gradient(transparent 10%, color-mix(in srgb, var(--lilac) 35%, transparent)); }
 
 /* A pier's counts, sign and tag all keep within its own height, so that they cover no other's. */
 @media (width < 700px), (width < 1000px) and (height < 680px), (height < 650px) {

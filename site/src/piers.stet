@@ -31,7 +31,7 @@ pub view Piers() {
 view Queue(waiting: Waiting, pier: Int) {
   live mark = aiming.warned.mark_on(waiting.party)
 
-  <div class="queue" class.warned={@mark is not none} class.mild={@mark == :stuck}>
+  <div class="queue" class.warned={@mark is not none} class.stuck={@mark == :stuck}>
     <Sign waiting={waiting}/>
     <Crowd party={waiting.party} pier={pier}/>
     <Tag party={waiting.party} pier={pier} mark={@mark}/>
@@ -51,19 +51,19 @@ view Sign(waiting: Waiting) {
   </div>
 }
 
-// How many ways the party has to leave, or else the warning.
+// How many splits the party could leave by, or else the warning.
 view Tag(party: Party, pier: Int, mark: Mark?) {
   live today = game.current.harbor
-  live ways = fleet.ways(@today.boats, @today.now, party.size).size
+  live split_count = fleet.splits_for(@today.boats, @today.now, party.size).size
 
-  <p class="tag" id="tag-{pier}" class.stuck={@ways == 0}>
+  <p class="tag" id="tag-{pier}" class.no-pair={@split_count == 0}>
     if mark is some(shown) {
       <MarkIcon mark={shown}/>
       {shown.tag}
-    } else if @ways == 0 {
+    } else if @split_count == 0 {
       "No pair in"
     } else {
-      {@ways.with_noun("way", "ways")}
+      {@split_count.with_noun("way", "ways")}
     }
   </p>
 }

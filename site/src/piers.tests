@@ -53,12 +53,12 @@ test "ignoring the warning really does strand the party" {
   expect tab.texts(css(".tag")) == ["Still no pair", "1 way"]
 }
 
-test "a party that already has no pair is marked mildly, and the cut isn't blamed for it" {
+test "a party that already has no pair is marked as stuck, and the cut isn't blamed for it" {
   tab = open_quick_tab()
   key_in(tab, 0, 11)
   key_to(tab, 2, 3)
   expect advice_line(tab) == "20 = 3 + 17 fills two boats. The 18 still has no pair."
-  expect tab.texts(css(".warned.mild .size, .warned.mild .tag")) == ["18", "Still no pair"]
+  expect tab.texts(css(".warned.stuck .size, .warned.stuck .tag")) == ["18", "Still no pair"]
   expect tab.count(css(".warned")) == 1
 }
 
@@ -173,11 +173,11 @@ test "the advice blames a cut for the party whose last pair it takes, and names 
   key_to(tab, 1, 11)
   expect advice_line(tab)
     == "24 = 11 + 13 would leave the 32 without a pair. The 12 still has no pair."
-  expect tab.texts(css(".warned:not(.mild)")) == ["32"] and marked(tab) == [0, 4]
+  expect tab.texts(css(".warned:not(.stuck)")) == ["32"] and marked(tab) == [0, 4]
 }
 
-// The places that a cut marks in red, and in the milder color.
-data Marks { red: List<Int>, mild: List<Int> }
+// The places that a cut marks as stranded, and as stuck.
+data Marks { stranded: List<Int>, stuck: List<Int> }
 
 // The sizes that the advice gives in its first sentence, after the sum, and in any second one.
 fn named(tab: BrowserTab) -> (List<Int>, List<Int>) {
@@ -215,12 +215,12 @@ fn check_every_cut(tab: BrowserTab) -> List<Marks> {
       expected = List
         .filled_by(sizes.size, place => place)
         .filter(other => other != pier and sizes[other] > 0 and not can_seat(left, sizes[other]))
-      red = expected.filter(other => can_seat(free, sizes[other]))
-      mild = expected.filter(other => not red.has(other))
-      expect marked(tab, mark: ".warned:not(.mild)") == red
-      expect marked(tab, mark: ".warned.mild") == mild
-      expect named(tab) == (names(sizes, red), names(sizes, mild))
-      seen.push(Marks { red, mild })
+      stranded = expected.filter(other => can_seat(free, sizes[other]))
+      stuck = expected.filter(other => not stranded.has(other))
+      expect marked(tab, mark: ".warned:not(.stuck)") == stranded
+      expect marked(tab, mark: ".warned.stuck") == stuck
+      expect named(tab) == (names(sizes, stranded), names(sizes, stuck))
+      seen.push(Marks { stranded, stuck })
     }
   }
 
@@ -238,8 +238,8 @@ test "as each of Sunday's coaches comes, every cut marks what a plain model does
   }
 
   // The day has to be tight enough to try the warning.
-  expect [0, 1, 2, 3].all(pier => seen.any(marks => marks.red.has(pier)))
-  expect seen.any(marks => marks.red.size > 1)
+  expect [0, 1, 2, 3].all(pier => seen.any(marks => marks.stranded.has(pier)))
+  expect seen.any(marks => marks.stranded.size > 1)
 }
 
 test "while a coach waits for piers, every cut marks what a plain model does" {
@@ -257,9 +257,9 @@ test "while a coach waits for piers, every cut marks what a plain model does" {
     seen += check_every_cut(tab)
   }
 
-  expect [4, 5, 6].all(place => seen.any(marks => (marks.red + marks.mild).has(place)))
-  expect seen.any(marks => not marks.red.is_empty() and not marks.mild.is_empty())
-  expect seen.any(marks => marks.red.any(place => place >= 4))
-  expect seen.any(marks => marks.mild.any(place => place >= 4))
-  expect seen.any(marks => marks.mild.any(place => place < 4))
+  expect [4, 5, 6].all(place => seen.any(marks => (marks.stranded + marks.stuck).has(place)))
+  expect seen.any(marks => not marks.stranded.is_empty() and not marks.stuck.is_empty())
+  expect seen.any(marks => marks.stranded.any(place => place >= 4))
+  expect seen.any(marks => marks.stuck.any(place => place >= 4))
+  expect seen.any(marks => marks.stuck.any(place => place < 4))
 }

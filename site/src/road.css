@@ -54,7 +54,7 @@ b {
 }
 
 .warned { background: var(--alarm); }
-.warned.mild { background: var(--mild); color: var(--ink); }
+.warned.stuck { background: var(--lilac); color: var(--ink); }
 
 /* The sign hangs under the seat, so that marking a party moves nothing. */
 .mark {

@@ -36,7 +36,7 @@ view Coach(due_at: Int, parties: [Party]) {
 view Seat(party: Party) {
   live mark = aiming.warned.mark_on(party)
 
-  <b class.warned={@mark is not none} class.mild={@mark == :stuck}>
+  <b class.warned={@mark is not none} class.stuck={@mark == :stuck}>
     "{party.size}"
     if @mark is some(mark) {
       <span class="mark" role="img" aria-label={mark.tag}><MarkIcon mark={mark}/></span>

@@ -2,7 +2,8 @@
 import ./fleet { Pair, can_carry }
 import ./harbor { Harbor, Party, Split }
 
-// A stranded party loses its last pair to the split, and a stuck one has none already.
+// A stranded party loses its last pair to the split, and turns red. A stuck one has none already,
+// and turns lilac.
 pub table Mark | tag: Str {
   stranded     | "Stranded"
   stuck        | "Still no pair"

@@ -1,6 +1,6 @@
 // A way through a day gives each party a split by which it could sail the moment that it's due. It
 // lists their smaller boats, in the order of the timetable.
-import ./fleet { Boat, find_pair, ways }
+import ./fleet { Boat, find_pair, splits_for }
 import ./harbor { Party }
 import ./primes { Seats }
 import ./timetable { trip_time }
@@ -50,7 +50,7 @@ fn search(boats: [Boat], parties: [Party], made: [Choice]) -> List<Seats>? {
   }
 
   party = parties.first() else return []
-  open = ways(boats, party.due_at, party.size)
+  open = splits_for(boats, party.due_at, party.size)
   for tried, small in open {
     // No way that keeps them begins with a split that has been tried.
     invariant every way: List<Seats> {

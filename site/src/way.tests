@@ -80,7 +80,7 @@ test "on any day, the verdict is the one that a list of every way through gives"
     // The parties are sliced in any order, and mostly by a way that's still open.
     for (which, how) in picks[..parties.size] {
       party = unsliced.remove(which % unsliced.size)
-      open = ways(played.harbor.boats, 0, party.size)
+      open = splits_for(played.harbor.boats, 0, party.size)
       small = if how % 3 == 0 { open[how / 3 % open.size] } else { left[how % left.size][party.id] }
       if wrong_turn is none {
         keeping = left.filter(way => way[party.id] == small)
