@@ -1,5 +1,9 @@
 @import "stet/look";
 
+/* Tailwind is only here to give the layouts their names, so it adds no rules of its own. */
+@import "tailwindcss/utilities" source(none);
+@import "./layouts.css";
+
 @palette { color: #14687a }
 
 :root {
@@ -52,12 +56,7 @@ main:has(.pause):not(:has(.confirm)) .toasts { --toasts-inset: 47% 0.4rem auto a
 /* A review says who gave up, and the notices of that would cover its rows or its buttons. */
 main:has(.review) .toasts { visibility: hidden; }
 
-/*
-  The sheets in src/ share these queries. This one is for a window that has no room for four piers
-  of full size, and the one without its heights of 650px and 680px is for a phone, or a window as
-  short as one. Each has a partner that begins at 640px, where two piers fit in a row.
-*/
-@media (width < 700px), (width < 1000px) and (height < 680px), (height < 650px) {
+@variant small-piers {
   /* There's only room for the newest notice, over the scenery. */
   .toasts { --toasts-inset: 4.2rem 0.4rem auto auto; gap: 0; }
   .toast { padding-block: 0.2rem; font-size: 0.8rem; }
@@ -65,11 +64,11 @@ main:has(.review) .toasts { visibility: hidden; }
 }
 
 /* Where a notice is as wide as the window, it goes below a practice week's Hint button. */
-@media (width < 640px) {
+@variant full-width-notices {
   main:has(.practice-bar) .toasts { --toasts-inset: 6.2rem 0.4rem auto auto; }
 }
 
-@media (640px <= width) and (height < 500px) {
+@variant sideways-phone {
   .toasts { --toasts-inset: 2.5rem 0.4rem auto auto; }
 }
 

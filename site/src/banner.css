@@ -23,21 +23,21 @@ small { color: inherit; }
 .star.kept { opacity: 1; }
 .star.kept :global(svg) { fill: var(--left); }
 
-@media (width < 1000px) {
+@variant two-row-banner {
   header { column-gap: 0; }
   .score { order: 1; width: 100%; gap: 0; justify-content: space-between; }
 }
 
-@media (width < 700px), (height < 500px) {
+@variant phone {
   header { padding-inline: 0.6rem; }
   h1, b, .stars { font-size: 1rem; }
 }
 
-@media (width < 360px) {
+@variant narrowest-phone {
   .day small { display: none; }
 }
 
-@media (640px <= width) and (height < 500px) {
+@variant sideways-phone {
   header { flex-wrap: nowrap; gap: 1.5rem; padding-top: 0; }
   h1 { position: absolute; clip-path: inset(50%); }
   .score { order: 0; }

@@ -34,7 +34,7 @@ h3 { font: 700 1rem var(--font-sans); }
 .choice[aria-pressed="true"] { background: var(--ink); --sail: var(--left); }
 
 /* Every button shows without scrolling, even with Saturday's eleven sizes to choose from. */
-@media (width < 700px), (height < 680px) {
+@variant small-boatyard {
   .boatyard { gap: 0.6rem; max-height: calc(100dvh - 1rem); padding: 0.8rem; }
   h2 { font-size: 1.4rem; }
   .delivery { grid-template-columns: 2.8rem 1fr; gap: 0.7rem; padding: 0.4rem 0.7rem; }
@@ -43,6 +43,6 @@ h3 { font: 700 1rem var(--font-sans); }
   .choice { padding-inline: 0.2rem; white-space: nowrap; }
 }
 
-@media (640px <= width) and (height < 680px) {
+@variant wide-boatyard {
   .boatyard { width: min(100% - 1rem, 42rem); }
 }

@@ -40,7 +40,7 @@
 .count.ready { background: var(--side); color: var(--ink); }
 .count.away { outline: 2px dotted var(--side); outline-offset: -2px; }
 
-@media (width < 700px), (width < 1000px) and (height < 680px), (height < 650px) {
+@variant small-piers {
   .blade { top: 3px; bottom: 16px; height: auto; }
   .count { min-width: 1.6rem; font-size: 0.95rem; line-height: 18px; }
   .count:first-child { right: 4px; }

@@ -22,7 +22,7 @@ small { display: block; color: #4d6670; font-size: inherit; font-style: italic; 
 .sum { white-space: nowrap; }
 .wrong-turn { padding: 0.1em 0.6em; border-radius: 1rem; background: var(--alarm); color: white; white-space: nowrap; }
 
-@media (width < 700px), (height < 500px) {
+@variant phone {
   .review { gap: 0.5rem; padding: 0.7rem; }
   h2 { font-size: 1.4rem; }
   .parties :global(table) { font-size: 0.8rem; }

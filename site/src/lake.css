@@ -50,16 +50,16 @@
 text { fill: var(--ink); font-size: 24px; font-weight: 700; letter-spacing: -1px; text-anchor: middle; }
 
 /* On a narrow screen, a large fleet moors in two rows. */
-@media (width < 860px) {
+@variant two-row-fleet {
   .crowded { --boat-width: 42px; }
   .crowded .back-row { margin-top: -40px; }
 }
 
-@media (width < 700px), (width < 1000px) and (height < 680px), (height < 650px) {
+@variant small-piers {
   .lake { min-height: 150px; }
 }
 
-@media (width < 700px), (height < 500px) {
+@variant phone {
   .waters { --boat-width: 48px; inset-inline: 10px; }
   .crowded { --boat-width: 40px; }
   .crowded .back-row { margin-top: -46px; }
@@ -70,7 +70,7 @@ text { fill: var(--ink); font-size: 24px; font-weight: 700; letter-spacing: -1px
   .marker small { font-size: 11px; white-space: nowrap; }
 }
 
-@media (640px <= width) and (height < 500px) {
+@variant sideways-phone {
   .lake { min-height: 70px; }
   .crowded .back-row { margin-top: 0; }
 }

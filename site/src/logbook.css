@@ -1,5 +1,5 @@
 /* The table would give each column 120 pixels, and scroll. */
-@media (width < 700px), (height < 500px) {
+@variant phone {
   .logbook :global(table) { min-width: 0; table-layout: auto; font-size: 0.8rem; }
   .logbook :global(:is(th, td)) { padding-inline: 0.2rem; text-align: center; }
   .logbook :global(th) { padding-block: 0.3rem; vertical-align: top; }

@@ -25,10 +25,10 @@ b { display: block; }
 footer { display: flex; flex-wrap: wrap; gap: 0.4rem; justify-content: space-between; }
 .key-list { display: grid; grid-template-columns: repeat(auto-fit, minmax(8rem, 1fr)); gap: 0 1.5rem; }
 
-@media (width < 700px), (height < 500px) {
+@variant phone {
   .foot { gap: 0.5rem; padding-block: 0.5rem 0.8rem; }
 }
 
-@media (width < 560px) {
+@variant upright-phone {
   footer button { flex: auto; }
 }

@@ -103,7 +103,7 @@
 .stuck { background: linear-gradient(transparent 10%, color-mix(in srgb, var(--lilac) 35%, transparent)); }
 
 /* A pier's counts, sign and tag all keep within its own height, so that they cover no other's. */
-@media (width < 700px), (width < 1000px) and (height < 680px), (height < 650px) {
+@variant small-piers {
   .piers { --pier-height: 66px; padding: 0 0.4rem 0.7rem; }
   .advice { height: auto; min-height: 3.3rem; margin: 0; font-size: 0.9rem; }
   .queue { gap: 0.6rem; padding-inline: 0.2rem 1.4rem; }
@@ -113,12 +113,12 @@
   .tag { position: absolute; right: 4px; bottom: 0; width: auto; margin: 0; padding-block: 0; font-size: 0.75rem; line-height: 1rem; }
 }
 
-@media (640px <= width < 1000px) and (height < 680px), (640px <= width) and (height < 650px) {
+@variant paired-piers {
   .piers { display: grid; grid-template-columns: 1fr 1fr; column-gap: 0.6rem; }
   .advice { grid-column: span 2; min-height: 2.3rem; }
 }
 
-@media (width >= 1000px) and (500px <= height < 650px) {
+@variant short-laptop {
   .piers { column-gap: 1.5rem; padding-inline: 1rem; }
   .advice { min-height: 2.6rem; font-size: 1.25rem; }
 }

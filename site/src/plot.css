@@ -31,7 +31,7 @@ figcaption { text-align: center; }
   background: var(--dot);
 }
 
-@media (width < 700px) {
+@variant narrow-plot {
   text { font-size: 23px; }
   .reading { min-height: 2.5em; font-size: 1rem; }
 }

@@ -20,6 +20,6 @@
 .hint { border: 2px solid var(--ink); background: var(--paper); color: var(--ink); font-weight: 700; }
 .hint:hover { background: var(--left); }
 
-@media (width < 700px), (height < 500px) {
+@variant phone {
   .practice-bar { margin-left: 0.6rem; }
 }

@@ -70,7 +70,7 @@ b {
   translate: -50%;
 }
 
-@media (width < 700px), (height < 500px) {
+@variant phone {
   .road { gap: 0.8rem; height: 3.4rem; padding-inline: 0.5rem; border-top-width: 3px; }
   p { font-size: 1rem; }
   .coach { margin-bottom: 5px; padding: 3px 6px 10px; }
@@ -79,7 +79,7 @@ b {
 }
 
 /* Upright, the two coaches take a lane each. */
-@media (width < 560px) {
+@variant upright-phone {
   .road { display: grid; grid-template: 1fr 1fr / 4.8rem auto; gap: 0 0.5rem; height: 6rem; justify-items: start; }
   p { grid-row: span 2; white-space: normal; }
 }

@@ -29,7 +29,7 @@ svg { overflow: visible; pointer-events: none; }
 .boarding .behind { animation-duration: 0.4s; }
 @keyframes board { to { translate: calc(var(--step) * 5) -70px; scale: 0.6; opacity: 0; } }
 
-@media (width < 700px), (width < 1000px) and (height < 680px), (height < 650px) {
+@variant small-piers {
   .line { height: calc(100% - 15px); }
   .tourist { --figure-scale: 0.68; }
   .behind { --depth: -9px; }
