@@ -1,11 +1,25 @@
 // Tests of the page as a whole.
-import test_tabs { BrowserTab, css, wait }
+import test_tabs { BrowserTab, css, open_tab, wait }
 import ./player {
-  boats_in, key_in, number, open_quick_tab, party, pier_sizes, play_days_on_time, play_moves, stars,
-  waiting,
+  advice_line, boats_in, key_in, number, open_quick_tab, party, patience, pier_sizes,
+  play_days_on_time, play_moves, stars, waiting,
 }
 
 with test_tabs
+
+test "the first slice goes as README.md shows it" {
+  tab = open_tab("/")
+  expect waiting(tab) == ["24", "18", "20"]
+  tab.press("1")
+  expect advice_line(tab) == "24 = 13 + 11 would leave the 18 without a pair."
+  expect tab.texts(css(".warned:not(.stuck) .size")) == ["18"]
+  for _ in 0..4 { tab.press("left") }
+  expect advice_line(tab) == "24 = 5 + 19 fills two boats, and strands nobody who's waiting."
+  tab.press("enter")
+  expect tab.texts(css(".marker b, .carried > *")) == ["24", "carried", "5", "19"]
+  wait(1.5s)
+  expect patience(tab, 1) == "Gives up in 44 s"
+}
 
 // The longest run of (pier, cut) moves that these boats allow, from this pier on.
 fn best_moves(sizes: [Int], free: [Int], pier: Int) -> List<(Int, Int)> {
