@@ -11,7 +11,7 @@ const movedOn = `document.body.textContent.includes("Play has moved on in anothe
 const inTab = (steps) => inChromium(process.env.SITE, async (open) => steps(await open("/")));
 
 // The people carried, whether it's practice, the parties waiting, and the pause screen's number.
-const standing = (tab) => tab.texts(".carried b, .practice, .queue .size, .week-number");
+const weekShown = (tab) => tab.texts(".carried b, .practice, .queue .size, .week-number");
 
 async function slice(tab, pier, people) {
   await tab.press(`${pier + 1}`);
@@ -31,9 +31,9 @@ test("Back to a running page doesn't bring back the week that was abandoned", ()
   await tab.go(-1);
   await tab.until(movedOn);
   await sleep(2000);
-  deepEqual(await standing(tab), ["44", "26", "Week 1742"]);
+  deepEqual(await weekShown(tab), ["44", "26", "Week 1742"]);
   await tab.reload();
-  deepEqual(await standing(tab), ["44", "26", "Week 1742"]);
+  deepEqual(await weekShown(tab), ["44", "26", "Week 1742"]);
 }));
 
 test("Back and Forward undo no slice within a week", () => inTab(async (tab) => {
@@ -44,13 +44,13 @@ test("Back and Forward undo no slice within a week", () => inTab(async (tab) => 
   await slice(tab, 1, 7);
   await tab.go(-1);
   await tab.until(movedOn);
-  deepEqual(await standing(tab), ["42", "20", "Week 2096"]);
+  deepEqual(await weekShown(tab), ["42", "20", "Week 2096"]);
   await tab.choose("Back to the lake");
   await slice(tab, 2, 3);
   await tab.press("p");
   await tab.go(1);
   await tab.until(movedOn);
-  deepEqual(await standing(tab), ["62", "Week 2096"]);
+  deepEqual(await weekShown(tab), ["62", "Week 2096"]);
 }));
 
 test("Back to a paused page doesn't end practice", () => inTab(async (tab) => {
@@ -62,7 +62,7 @@ test("Back to a paused page doesn't end practice", () => inTab(async (tab) => {
   await tab.press("h");
   await tab.go(-1);
   await tab.until(movedOn);
-  deepEqual(await standing(tab), ["0", "Practice", "24", "18", "20"]);
+  deepEqual(await weekShown(tab), ["0", "Practice", "24", "18", "20"]);
 }));
 
 test("a page carries on after Back if nothing has changed", () => inTab(async (tab) => {
@@ -70,6 +70,6 @@ test("a page carries on after Back if nothing has changed", () => inTab(async (t
   await tab.visit("/?week=7");
   await tab.go(-1);
   await slice(tab, 1, 7);
-  deepEqual(await standing(tab), ["42", "20"]);
+  deepEqual(await weekShown(tab), ["42", "20"]);
   equal(await tab.read(movedOn), false);
 }));
